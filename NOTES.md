@@ -1,0 +1,28 @@
+# Notes
+
+## Open questions about the spec
+- **Does a late filing move its case on?** The spec says that each receipt moves its case on, but
+  also that the next deadline is always the earliest *unmet* one, and only a timely filing meets
+  one. The second rule wins: a late filing closes its deadline as missed, and that stays the case's
+  next deadline until the clerk amends the docket. So that it can't hide what's coming, the ledger
+  shows the case's earliest pending deadline right below it.
+- **Which deadline does a filing answer, if a case owes the same document several times?** The
+  first filing answers the first one due, the second the second, and so on. So January's report,
+  filed a minute late, never passes for February's. But if January's is never filed, February's is
+  taken for it, and a corrected copy of January's is taken for February's. A receipt doesn't say
+  which is meant, so a docket should name such documents apart where the court does.
+- **What if clocks go back across midnight,** as from 00:01 to 23:01, so that a day ends twice?
+  The date on the court's clock at the moment of filing decides. Both 23:59:59s are timely, and
+  both 00:00:00s are late.
+- **Should one night's run remember the last?** It doesn't. A run saves nothing, so give it all
+  the feeds that bear on the docket, old and new.
+
+## Rules that must always hold
+1. A filing at 23:59:59 on the due date, by the court's clock, is timely, and one at 00:00:00 the
+   next day is late, even on a day when the clocks change.
+2. A case's next deadline is always its earliest unmet one.
+3. Nobody sees a deadline marked met while its case still waits on it, or the other way around.
+4. A receipt that arrives twice marks nothing the second time.
+5. No receipt is lost: each closes one deadline, or is listed as matching nothing.
+6. A deadline that was met stays met.
+7. The ledger is the same in whatever order the receipts arrive.
