@@ -1,0 +1,76 @@
+// A court's clock, and the rule that says whether a filing is timely by it.
+import time { Date, Offset }
+
+const micros_per_minute = 60_000_000
+const micros_per_day = 86_400_000_000
+
+type Change { at: Moment, offset: Offset }
+
+// `end` is when the rule table stops describing the zone, or none if its last offset is for good.
+pub type Zone { first: Offset, changes: List<Change> = [], end: Moment? }
+  claim every i in 0..@changes.size {
+    every j in i + 1..@changes.size { @changes[i].at < @changes[j].at }
+  }
+  claim if @end is some(end) {
+    every change in @changes { change.at < end }
+  }
+
+pub fn Zone.new(offset: Offset, until: Moment?) -> Zone { Zone { first: offset, end: until } }
+
+// Adds the offset that takes over when the last one ends. Returns false, and changes nothing, if
+// the last one never ends or `until` isn't after its end.
+pub fn Zone.extend(edit self, offset: Offset, until: Moment?) -> Bool {
+  start = @end else return false
+  if until is some(end) and end <= start { return false }
+  @changes.push(Change { at: start, offset })
+  @end = until
+  true
+}
+
+pub fn Zone.offset_at(self, moment: Moment) -> Offset {
+  // An offset holds from the very moment of its change until the next one.
+  claim if @changes.all(change => moment < change.at) { result == @first }
+  claim every i in 0..@changes.size {
+    if @changes[i].at <= moment and (i + 1 == @changes.size or moment < @changes[i + 1].at) {
+      result == @changes[i].offset
+    }
+  }
+
+  passed = @changes.partition_point(change => change.at <= moment)
+  if passed == 0 { @first } else { @changes[passed - 1].offset }
+}
+
+// The date on the court's clock, in days since 1970.
+pub fn Zone.day_at(self, moment: Moment) -> Int {
+  (moment.micros() + @offset_at(moment) * micros_per_minute).floor_div(micros_per_day)
+}
+
+// What the court's clock shows, in microseconds since it showed the start of `date`.
+spec fn Zone.clock_since(self, date: Date, moment: Moment) -> Int {
+  moment.micros() + @offset_at(moment) * 60 * 1_000_000 - date.start_of_day().micros()
+}
+
+pub fn Zone.is_timely(self, filed_at: Moment, due: Date) -> Bool {
+  // A filing is timely until the court's clock reaches 24:00 on the due date.
+  claim result == (@clock_since(due, filed_at) < 24 * 3600 * 1_000_000)
+
+  @day_at(filed_at) <= due.day_number()
+}
+
+// The spec's own two examples, for every zone and every date.
+pub proof fn midnight_decides(zone: Zone, filed_at: Moment, due: Date, next_day: Date) {
+  require next_day.day_number() == due.day_number() + 1
+
+  claim if zone.clock_since(due, filed_at) == (23 * 3600 + 59 * 60 + 59) * 1_000_000 {
+    zone.is_timely(filed_at, due)
+  }
+
+  claim if zone.clock_since(next_day, filed_at) == 0 { not zone.is_timely(filed_at, due) }
+}
+
+// Whether the rule table reaches past midnight on `due`. If not, a change of clocks that it
+// doesn't list could move that midnight.
+pub fn Zone.covers(self, due: Date) -> Bool {
+  end = @end else return true
+  not @is_timely(end - 1us, due)
+}
