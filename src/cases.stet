@@ -1,0 +1,140 @@
+// One case: its deadlines, the filings that answer them, and which deadline is next.
+import time { Date }
+import ./zones { Zone }
+
+// A filing closes a deadline. It also meets the deadline if it's timely.
+pub data Deadline { document: Text, due: Date, filed_at: Moment? = none }
+
+pub fn Deadline.is_met(self, zone: Zone) -> Bool {
+  @filed_at is some(moment) and zone.is_timely(moment, @due)
+}
+
+pub type Case {
+  pub readonly zone: Frozen<Zone>,
+  pub readonly deadlines: List<Deadline>,
+  pub readonly next: Size = 0,  // A position in `deadlines`, or its size once all are met.
+}
+  claim @next <= @deadlines.size
+  claim every i in 0..@deadlines.size {
+    every j in i..@deadlines.size {
+      @deadlines[i].due.day_number() <= @deadlines[j].due.day_number()
+    }
+  }
+  // A case never moves past a deadline that isn't met.
+  claim every i in 0..@next { @deadlines[i].is_met(@zone) }
+
+// `owed` has each document with its due date, in any order.
+pub fn Case.new(take zone: Frozen<Zone>, owed: [(Text, Date)]) -> Case {
+  claim result.deadlines.size == owed.size
+  claim every deadline in result.deadlines { deadline.filed_at is none }
+  claim result.next == 0
+
+  var deadlines = owed.map(((document, due)) => Deadline { document, due })
+  deadlines.sort_by(deadline => deadline.due.day_number())
+  Case { zone, deadlines }
+}
+
+// Filings are ordered by local date first, since clocks that go back across midnight can make a
+// later filing timely where an earlier one isn't.
+fn comes_before(zone: Zone, a: Moment, b: Moment) -> Bool {
+  (zone.day_at(a), a) < (zone.day_at(b), b)
+}
+
+// What one filing may do to one deadline.
+spec fn is_fair_change(
+  zone: Zone,
+  before: Deadline,
+  after: Deadline,
+  document: Str,
+  filed_at: Moment,
+) -> Bool {
+  after.document == before.document
+    and after.due == before.due
+    // It doesn't touch another document's deadline,
+    and (before.document == document or after.filed_at == before.filed_at)
+    // or undo one that was met,
+    and (not before.is_met(zone) or after.is_met(zone))
+    // or meet one that it's late for.
+    and (zone.is_timely(filed_at, before.due) or after.is_met(zone) == before.is_met(zone))
+}
+
+// The deadline at `at` is for this document, and all the earlier ones for it are met.
+spec fn has_its_turn(zone: Zone, deadlines: [Deadline], at: Int, document: Str) -> Bool {
+  0 <= at < deadlines.size and deadlines[at].document == document and every i in 0..at {
+    deadlines[i].document != document or deadlines[i].is_met(zone)
+  }
+}
+
+pub spec fn Case.closed_count(self) -> Int {
+  @deadlines.count(deadline => deadline.filed_at is not none)
+}
+
+// Gives a filing to the deadlines for its document, so that the first filing answers the first one
+// due, the second the second, and so on. Feeds deliver filings in any order, so one may take a
+// later filing's place, and push that on to the next deadline. Returns the filing that's left with
+// no deadline, if there is one.
+//
+// This leaves `next` alone, so follow it with `advance` before anyone else reads the case.
+pub fn Case.mark(edit self, document: Str, filed_at: Moment) -> Moment? {
+  claim @next == old @next and @zone == old @zone
+  claim @deadlines.size == old @deadlines.size
+  claim every i in 0..@deadlines.size {
+    is_fair_change(@zone, (old @deadlines)[i], @deadlines[i], document, filed_at)
+  }
+
+  // One deadline is closed if any is waiting for the document, and otherwise none is.
+  claim (result is none) == (old @deadlines).any(d => d.document == document and d.filed_at is none)
+  claim @closed_count() == (old self).closed_count() + if result is none { 1 } else { 0 }
+
+  // A timely filing meets its deadline, unless an earlier one for the document is still unmet.
+  claim every i in 0..@deadlines.size {
+    if has_its_turn(@zone, old @deadlines, i, document)
+        and @zone.is_timely(filed_at, @deadlines[i].due) {
+      @deadlines[i].is_met(@zone)
+    }
+  }
+
+  var unplaced = filed_at
+  for at, edit deadline in @deadlines {
+    invariant every i in 0..@deadlines.size {
+      if has_its_turn(@zone, old @deadlines, i, document)
+          and @zone.is_timely(filed_at, @deadlines[i].due) {
+        if i < at {
+          @deadlines[i].is_met(@zone)
+        } else {
+          @zone.is_timely(unplaced, @deadlines[i].due)
+        }
+      }
+    }
+
+    if deadline.document != document { continue }
+    holder = deadline.filed_at else {
+      deadline.filed_at = unplaced
+      return none
+    }
+
+    if comes_before(@zone, unplaced, holder) {
+      deadline.filed_at = unplaced
+      unplaced = holder
+    }
+  }
+
+  unplaced
+}
+
+// Moves the case on, past the deadlines that have been met.
+pub fn Case.advance(edit self) {
+  claim @deadlines == old @deadlines and @zone == old @zone
+  claim @next == @deadlines.size or not @deadlines[@next].is_met(@zone)
+
+  // No unmet deadline is due before the next one.
+  claim every deadline in @deadlines {
+    if not deadline.is_met(@zone) {
+      @next < @deadlines.size and @deadlines[@next].due <= deadline.due
+    }
+  }
+
+  while @next < @deadlines.size and @deadlines[@next].is_met(@zone) { @next += 1 }
+}
+
+pub fn Case.next_deadline(self) -> read Deadline? { @deadlines.get(@next) }

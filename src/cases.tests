@@ -1,0 +1,54 @@
+import ./samples { changing_zone, date, moment, new_york }
+
+fn case_owing(owed: [(Text, Text)]) -> Case {
+  Case(Frozen.of(new_york()), owed.map(((document, due)) => (copy document, date(due))))
+}
+
+fn Case.file(edit self, document: Str, filed_at: Str) -> Moment? {
+  left_over = @mark(document, moment(filed_at))
+  @advance()
+  left_over
+}
+
+fn Case.next_due(self) -> Date? { @next_deadline()?.due }
+
+test "a case moves on to its earliest unmet deadline" {
+  var case =
+    case_owing([("Reply", "2027-03-20"), ("Answer", "2027-03-14"), ("Brief", "2027-04-01")])
+  expect case.next_due() == date("2027-03-14")
+  expect case.file("Reply", "2027-03-10T12:00:00Z") is none
+  expect case.next_due() == date("2027-03-14")
+  expect case.file("Answer", "2027-03-15T03:59:59Z") is none
+  expect case.next_due() == date("2027-04-01")
+  expect case.file("Brief", "2027-03-16T12:00:00Z") is none
+  expect case.next_due() is none
+}
+
+test "a late filing closes its deadline, and doesn't pass for the next one" {
+  var case = case_owing([("Report", "2027-01-31"), ("Report", "2027-02-28")])
+  expect case.file("Report", "2027-02-01T05:00:00Z") is none
+  expect case.deadlines.map(deadline => deadline.filed_at is not none) == [true, false]
+  expect case.next_due() == date("2027-01-31")
+}
+
+test "a filing that arrives after a later one takes its place" {
+  var case = case_owing([("Report", "2027-01-31"), ("Report", "2027-02-28")])
+  expect case.file("Report", "2027-02-20T12:00:00Z") is none
+  expect case.file("Report", "2027-01-20T12:00:00Z") is none
+  expect case.next_due() is none
+  expect case.file("Report", "2027-02-10T12:00:00Z") == moment("2027-02-20T12:00:00Z")
+}
+
+test "a filing that isn't owed is left over" {
+  var case = case_owing([("Answer", "2027-03-14")])
+  expect case.file("Letter", "2027-03-10T12:00:00Z") == moment("2027-03-10T12:00:00Z")
+  expect case.next_due() == date("2027-03-14")
+}
+
+test "a timely filing keeps its place from an earlier late one, when a day ends twice" {
+  st_johns = changing_zone(-150, "2010-11-07T02:31:00Z", -210)
+  var case = Case(Frozen.of(st_johns), [("Answer", date("2010-11-06"))])
+  expect case.file("Answer", "2010-11-07T03:00:00Z") is none
+  expect case.file("Answer", "2010-11-07T02:30:30Z") == moment("2010-11-07T02:30:30Z")
+  expect case.next_due() is none
+}
