@@ -1,0 +1,78 @@
+// All the cases, and the one step in which a receipt changes them.
+import ./cases { Case }
+
+// Receipts that agree in all three fields are the same receipt.
+pub data Receipt { case_number: Text, document: Text, filed_at: Moment }
+
+// What a reader sees: the whole docket at one instant.
+pub data Snapshot { cases: Map<Text, Case>, unmatched: List<Receipt>, repeat_count: Int }
+
+pub type Docket {
+  cases: Map<Text, Case>,
+  seen: Set<Receipt> = Set(),
+  unmatched: List<Receipt> = [],
+  repeat_count: Int = 0,
+}
+
+pub fn Docket.new(take cases: Map<Text, Case>) -> Docket { Docket { cases } }
+
+fn Docket.mark(edit self, receipt: Receipt) {
+  // A receipt is remembered for good, and marks nothing the second time.
+  claim every other: Receipt {
+    @seen.has(other) == (other == receipt or (old @seen).has(other))
+  }
+
+  claim if (old @seen).has(receipt) {
+    identical(@cases, old @cases) and @unmatched == old @unmatched
+  }
+
+  // No receipt is lost or used twice: a new one adds one closed deadline or one unmatched receipt.
+  claim if not (old @seen).has(receipt) {
+    @closed_count(receipt.case_number) + @unmatched.size
+      == (old self).closed_count(receipt.case_number) + old @unmatched.size + 1
+  }
+
+  // It never touches another case.
+  claim every other: Text {
+    other == receipt.case_number or @cases.get(other) == (old @cases).get(other)
+  }
+
+  if not @seen.add(receipt) {
+    @repeat_count += 1
+    return
+  }
+
+  edit case = @cases.get(receipt.case_number) else {
+    @unmatched.push(receipt)
+    return
+  }
+
+  if case.mark(receipt.document, receipt.filed_at) is some(filed_at) {
+    @unmatched.push(Receipt { ..receipt, filed_at })
+  }
+}
+
+spec fn Docket.closed_count(self, case_number: Str) -> Int {
+  if @cases.get(case_number) is some(case) { case.closed_count() } else { 0 }
+}
+
+fn Docket.advance(edit self, case_number: Str) {
+  if edit @cases.get(case_number) is some(case) { case.advance() }
+}
+
+fn Docket.snapshot(self) -> Snapshot {
+  Snapshot { cases: @cases, unmatched: @unmatched, repeat_count: @repeat_count }
+}
+
+pub locked port SharedDocket = Docket { mark, advance, snapshot }
+
+// Any number of cores may call this at once. The block keeps readers out between the two calls,
+// when a case may still be waiting on a deadline that has been met.
+pub fn ingest(receipt: Receipt) {
+  atomic SharedDocket {
+    SharedDocket.mark(receipt)
+    SharedDocket.advance(receipt.case_number)
+  }
+}
+
+pub fn snapshot() -> Snapshot { SharedDocket.snapshot() }
