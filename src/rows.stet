@@ -1,0 +1,62 @@
+// Reads the CSV that all the inputs are written in: a header, and then one record on each line.
+import csv
+
+pub data BadLine { line: Int, message: Text }
+
+// A case number, a document or a zone.
+pub type Name = Text where not it.is_empty(), "can't be blank"
+
+pub unique type RowReader {
+  reader: csv.LineReader = csv.named_line_reader(','),
+  pub readonly line: Int = 0,  // The number of the last line that was read.
+  pub readonly has_header: Bool = false,
+}
+
+pub fn RowReader.new() -> RowReader { RowReader {} }
+
+// Takes the next line, and returns its record, or none for the header or a blank line. Once there's
+// a header, reading can go on after a failure.
+pub fn RowReader.read<T: csv.Csv + Owned>(edit self, line: [u8]) -> T? {
+  @line += 1
+  var outcome = @reader.add_line(line)
+
+  // Ending the row here keeps a stray quote from swallowing the lines after it.
+  if @reader.is_mid_row() and @reader.end() is :invalid(reason) { outcome = :invalid(reason) }
+  match outcome {
+    :invalid(reason) => fail @bad_line("{reason.message()}")
+    :need_input => {
+      if not @has_header and not @reader.names.is_empty() { @check_header(csv.column_names<T>()) }
+      none
+    }
+    :row => {
+      if @reader.row.all(cell => cell.is_blank()) { return none }
+      @reader.decode<T>(csv.RecordOptions { trim_cells: true }) catch e {
+        fail @bad_line("{e.column}: {e.message}")
+      }
+    }
+  }
+}
+
+// Without this check, a feed with one receipt and no header would pass for an empty one.
+fn RowReader.check_header(edit self, columns: [Text]) {
+  if not columns.all(column => @reader.names.has(column)) {
+    fail @bad_line("expected a header with the columns {columns.join(",")}")
+  }
+
+  @has_header = true
+}
+
+pub fn RowReader.bad_line(self, message: Str) -> BadLine { BadLine { line: @line, message } }
+
+// Returns each record of a whole file with its line number, or fails at the first bad line.
+pub fn read_all<T: csv.Csv + Owned>(contents: [u8]) -> List<(Int, T)> {
+  var reader = RowReader(), records = List<(Int, T)>()
+  for line in contents.split('\n') {
+    if reader.read<T>(line.strip_suffix("\r") else line) is some(record) {
+      records.push((reader.line, record))
+    }
+  }
+
+  if not reader.has_header { fail BadLine { line: 1, message: "the file is empty" } }
+  records
+}

@@ -1,0 +1,75 @@
+import ./samples { date, new_york }
+
+const zone_table = """
+  zone,offset,until
+  New_York,-05:00,2027-03-14T07:00:00Z
+  Guam,+10:00,
+  New_York,-04:00,2027-11-07T06:00:00Z
+  New_York,-05:00,2028-03-12T07:00:00Z
+  """
+
+// Returns the line and the message with which a table is refused.
+fn refusal(parse: fn() fails BadLine) -> Text {
+  parse() catch e { return "{e.line}: {e.message}" }
+  "accepted"
+}
+
+fn zones_refusal(lines: Str) -> Text {
+  refusal(() => { _ = parse_zones("zone,offset,until\n{lines}") })
+}
+
+fn docket_refusal(lines: Str) -> Text {
+  refusal(() => {
+    _ = parse_docket("case,zone,document,due\n{lines}", parse_zones(zone_table))
+  })
+}
+
+test parse_offset {
+  "-05:00"    => -300
+  "-03:30"    => -210
+  "+05:45"    => 345
+  "+24:00"    => none
+  "005:00"    => none
+  "-5"        => none
+  "-05:00:00" => none
+}
+
+test "a zone's rows needn't be together" {
+  expect parse_zones(zone_table)
+    == Map.of_pairs([("New_York", Frozen.of(new_york())), ("Guam", Frozen.of(Zone(600, none)))])
+}
+
+test zones_refusal {
+  "A,EST,"                       => "2: offset: expected one such as -05:00"
+  "A,-05:00,2027-03-14T02:00:00" => "2: until: must be a date and time, such as 2026-01-02T03:04:05Z"
+  "A,-05:00,\nA,-04:00,"         => "3: this has to end later than the last row for A"
+  "A,-05:00,2027-03-14T07:00:00Z\nA,-04:00,2027-03-14T07:00:00Z" => "3: this has to end later than the last row for A"
+}
+
+test "a docket may be a spreadsheet's export, with its rows and columns in any order" {
+  docket = "\u{feff}due,case,note,document,zone\r\n2027-04-01,1,,\"Brief, Opening\",Guam\r\n"
+    + ",,,,\r\n\r\n2027-03-01, 1 ,urgent,Answer,Guam\r\n"
+  by_number = parse_docket(docket, parse_zones(zone_table))
+  expect by_number.keys() == ["1"]
+  expect by_number["1"].deadlines == [
+    cases.Deadline { document: "Answer", due: date("2027-03-01") },
+    cases.Deadline { document: "Brief, Opening", due: date("2027-04-01") },
+  ]
+}
+
+test docket_refusal {
+  ""                             => "accepted"
+  "1,Mars,Answer,2027-03-01"     => "2: the rule table has no zone Mars"
+  "1,New_York,Answer,2028-03-12" => "2: the rule table for New_York ends before 2028-03-12 does"
+  "1,Guam,Answer,2027-03-01\n1,New_York,Reply,2027-04-01" => "3: case 1 is already in the zone Guam"
+  "1,Guam,Answer,2027-02-29"     => "2: due: must be a date, such as 2026-01-02"
+  "1,Guam, ,2027-03-01"          => "2: document: can't be blank"
+  "1,Guam,Answer"                => "2: a row has a different number of cells than the header"
+  "1,Guam,\"Answer,2027-03-01"   => "2: a quote isn't closed"
+}
+
+test "a table needs its header" {
+  expect refusal(() => { _ = parse_zones("") }) == "1: the file is empty"
+  expect refusal(() => { _ = parse_zones("Guam,+10:00,") })
+    == "1: expected a header with the columns zone,offset,until"
+}
