@@ -1,0 +1,68 @@
+import system { FakeDisk }
+import ./docket { Docket, SharedDocket }
+
+fn disk_with(files: [(Str, [u8])]) -> FakeDisk {
+  var disk = FakeDisk.new()
+  for (name, contents) in files { disk.files[name] = contents }
+  disk
+}
+
+// Reads the feeds a, b and c against an empty docket, and returns the case numbers of the receipts
+// that reached it, and the problems.
+fn read_feeds(files: [(Str, [u8])]) -> (List<Text>, List<Problem>) {
+  with Fs, Disk, FileInfo, FileControl = disk_with(files) {
+    with SharedDocket = Docket(Map()), Problems = ProblemList() {
+      ingest_all(["a", "b", "c"])
+      numbers = docket.snapshot().unmatched.map(receipt => copy receipt.case_number)
+      (numbers.sorted(), Problems.all().sorted_by(problem => copy problem.feed))
+    }
+  }
+}
+
+const header = "case,document,filed_at\n"
+
+test "every feed is read, and a receipt in two of them counts once" {
+  (numbers, problems) = read_feeds([
+    ("a", "{header}1,Answer,2027-03-14T12:00:00Z\n2,Answer,2027-03-14T12:00:00Z\n"),
+    (
+      "b",
+      "filed_at,document,case\r\n2027-03-14T08:00:00-04:00, Answer,2\r\n2027-03-14T12:00:00Z,Answer,3",
+    ),
+    ("c", ""),
+  ])
+  expect numbers == ["1", "2", "3"]
+  expect problems == []
+}
+
+test "a bad line costs only itself" {
+  (numbers, problems) = read_feeds([
+    ("a", "{header}1,\"Answer,2027-03-14T12:00:00Z\n2,Answer,2027-03-14T12:00:00Z\n"),
+    ("b", "{header}\n3,Answer,2027-03-14T12:00:00\n4,Answer,2027-03-14T12:00:00Z\n"),
+    (
+      "c",
+      concat([
+        header,
+        [0xff],
+        ",Answer,2027-03-14T12:00:00Z\n5,Answer,2027-03-14T12:00:00Z\n6,Ans",
+      ]),
+    ),
+  ])
+  expect numbers == ["2", "4", "5"]
+  expect problems.map(problem => "{problem.feed}{problem.line else 0}") == ["a2", "b3", "c2", "c4"]
+}
+
+test "a feed that's missing or has no header is reported, and the rest are read" {
+  (numbers, problems) = read_feeds([
+    ("a", "1,Answer,2027-03-14T12:00:00Z\n"),
+    ("c", "{header}2,Answer,2027-03-14T12:00:00Z\n"),
+  ])
+  expect numbers == ["2"]
+  expect problems == [
+    Problem {
+      feed: "a",
+      line: 1,
+      message: "expected a header with the columns case,document,filed_at, so the feed was skipped",
+    },
+    Problem { feed: "b", line: none, message: "no such file or folder" },
+  ]
+}
