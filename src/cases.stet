@@ -9,6 +9,23 @@ pub fn Deadline.is_met(self, zone: Zone) -> Bool {
   @filed_at is some(moment) and zone.is_timely(moment, @due)
 }
 
+pub type Status = met | missed | pending
+
+pub fn Deadline.status(self, zone: Zone, now: Moment) -> Status {
+  claim (result == :met) == @is_met(zone)
+
+  // A deadline is pending only while nothing is filed, and a filing would still be timely.
+  claim (result == :pending) == (@filed_at is none and zone.is_timely(now, @due))
+
+  if @filed_at is some(moment) {
+    if zone.is_timely(moment, @due) { :met } else { :missed }
+  } else if zone.is_timely(now, @due) {
+    :pending
+  } else {
+    :missed
+  }
+}
+
 pub type Case {
   pub readonly zone: Frozen<Zone>,
   pub readonly deadlines: List<Deadline>,
