@@ -36,6 +36,8 @@ fn ingest_feed(path: Path) {
     if row is some(ReceiptRow { case, document, filed_at }) {
       docket.ingest(Receipt { case_number: case, document, filed_at })
     }
+
+    _ = tasks.yield_now()  // A long feed mustn't hold up the other tasks on its core.
   }) catch e {
     Problems.add(match e {
       BadLine(bad) => Problem {

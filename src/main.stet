@@ -1,7 +1,8 @@
-// ledger --zones FILE --docket FILE [--now TIME] FEED...
+// ledger --zones FILE --docket FILE [--now TIME] [--every DURATION] FEED...
 import cli
 import io
 import system
+import tasks
 import time { Timestamp }
 import ./docket { Docket, SharedDocket }
 import ./feeds { ProblemList, Problems }
@@ -10,16 +11,20 @@ import ./rows { BadLine }
 import ./tables
 
 type Feeds = List<cli.File> where it.size > 0
+type Interval = Duration where it > 0s, "has to be longer than 0s"
 
 // Matches filing receipts to a docket's deadlines, and prints the ledger.
 data Options {
-  zones: cli.File,   // the rule table, with the columns zone,offset,until
-  docket: cli.File,  // the deadlines, with the columns case,zone,document,due
-  now: Timestamp?,   // judge deadlines that have no filing at this time, not the present
-  feeds: Feeds,      // files or pipes of receipts, with the columns case,document,filed_at
+  zones: cli.File,      // the rule table, with the columns zone,offset,until
+  docket: cli.File,     // the deadlines, with the columns case,zone,document,due
+  now: Timestamp?,      // judge deadlines that have no filing at this time, not the present
+  interval: Interval?,  // also print the ledger this often, such as 10m, while feeds are open
+  feeds: Feeds,         // files or pipes of receipts, with the columns case,document,filed_at
 }
 
-Options is cli.Cli { now as "--now TIME", feeds as "FEED" }
+Options is cli.Cli {
+  now as "--now TIME", interval as "--every DURATION", feeds as "FEED"
+}
 
 type BadTable { message: Text }
 
@@ -35,9 +40,19 @@ fn read_docket(options: Options) -> Docket {
   Docket(read_table(options.docket, contents => tables.parse_docket(contents, zones)))
 }
 
-fn print_ledger(options: Options) {
+// Ends the program if the output fails, since there's then no point in reading the feeds.
+fn print_ledger(options: Options, ending: Str) {
   now = options.now.map(given => given.moment()) else Clock.now()
-  io.write_stdout(report.ledger(docket.snapshot(), Problems.all(), now))
+  ledger = report.ledger(docket.snapshot(), Problems.all(), now)
+
+  // The end of the feeds cancels `print_now_and_then`, and mustn't cut its ledger short.
+  tasks.uncanceled(forever, () => io.write_stdout(ledger + ending)) catch e {
+    tasks.quit(io.report(3, "ledger: the output is incomplete: {e}"))
+  }
+}
+
+fn print_now_and_then(options: Options) {
+  while tasks.sleep(options.interval else forever) is :woke { print_ledger(options, ending: "\n") }
 }
 
 fn main() -> u8 {
@@ -47,8 +62,9 @@ fn main() -> u8 {
   }
 
   with SharedDocket = start, Problems = ProblemList() {
-    feeds.ingest_all(options.feeds.map(feed => feed.path()))
-    print_ledger(options) catch e { return io.report(3, "ledger: the output is incomplete: {e}") }
+    paths = options.feeds.map(feed => feed.path())
+    tasks.cancel_when(() => feeds.ingest_all(paths), () => print_now_and_then(options))
+    print_ledger(options, ending: "")
     if Problems.all().is_empty() { return 0 }
     io.report(1, "ledger: some input couldn't be read, so receipts may be missing")
   }

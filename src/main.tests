@@ -78,6 +78,7 @@ test "unmatched receipts and unreadable input are listed, and the latter exits w
 test "a bad table or command line exits with 2, and prints no ledger" with scenarios {
   with_samples(() => {
     expect run_command(tables_given).exit_code == 2
+    expect run_command("{tables_given} --every 0s east.csv").exit_code == 2
     expect run_command("--zones gone --docket docket.csv east.csv")
       == CommandResult { exit_code: 2, stderr: "ledger: gone: no such file or folder\n" }
 
