@@ -50,12 +50,29 @@ fn ingest_feed(path: Path) {
   }
 }
 
-// Returns once every feed has ended. Each feed has a task of its own, since a pipe may stay open
-// all night, and one that waited for a free core would never be read.
+// A feed that can't be examined counts as a file, and is reported when it can't be read either.
+fn may_stay_open(path: Path) -> Bool {
+  stat = io.stat(path) catch _ { return false }
+  stat is some(found) and found.kind is not :file
+}
+
+// A pipe may stay open all night, so each has a task of its own. Files take turns, since there may
+// be more of them than can be open at once.
+fn ingest_together(paths: [Path]) {
+  var files = List<Path>(), pipes = List<Path>()
+  for path in paths {
+    if may_stay_open(path) { pipes.push(path) } else { files.push(path) }
+  }
+
+  _ = tasks.all(
+    () => tasks.map(files, max_tasks: 1, ingest_feed),
+    () => tasks.map(pipes, ingest_feed),
+  )
+}
+
+// Deals the feeds out to the cores, and returns once they've all ended.
 pub fn ingest_all(paths: [Path]) {
-  core_count = min(cores.count(), paths.size)
-  cores.each(core_count, core => {
-    share = List.filled_by(paths.size, at => at).filter(at => at % core_count == core)
-    _ = tasks.map(share, at => ingest_feed(paths[at]))
-  })
+  var shares = List.filled(min(cores.count(), paths.size), List<Path>())
+  for at, path in paths { shares[at % shares.size].push(path) }
+  cores.each(shares.size, core => ingest_together(shares[core]))
 }
