@@ -26,3 +26,21 @@
 5. No receipt is lost: each closes one deadline, or is listed as matching nothing.
 6. A deadline that was met stays met.
 7. The ledger is the same in whatever order the receipts arrive.
+
+## Other rules
+- Two receipts are the same if their case, document and time (to the microsecond) are, whichever
+  feeds they came from. The same document at another time is another filing.
+- Case numbers, documents and zones have to match exactly, apart from spaces around them.
+- A receipt doesn't name its court, so a case number means one case across the whole docket, and a
+  docket that puts it in two zones is refused.
+- Two identical docket rows are two deadlines, and take two filings. Deadlines that are due on the
+  same day keep the docket's order.
+- If a document is filed more often than it's owed, the latest filings are the unmatched ones.
+- A due date is taken as written, and isn't moved for a weekend or a holiday.
+- A receipt counts even if its time is after `--now`.
+- A timestamp may have an offset in place of `Z`, but one with neither is a bad line.
+- A zone's first offset holds for all earlier times, so begin its rows before the oldest deadline.
+- Columns may be in any order, and extra ones are ignored. A row can't be longer than 1 MiB.
+- An empty feed is fine. One without its header is reported and skipped.
+- The ledger gives a matched filing's time on the court's clock, and an unmatched one's in UTC. It
+  leaves out a section that has no rows.
