@@ -15,11 +15,26 @@ pub type Zone { first: Offset, changes: List<Change> = [], end: Moment? }
     every change in @changes { change.at < end }
   }
 
-pub fn Zone.new(offset: Offset, until: Moment?) -> Zone { Zone { first: offset, end: until } }
+pub fn Zone.new(offset: Offset, until: Moment?) -> Zone {
+  claim result.end == until
+  claim every moment: Moment { result.offset_at(moment) == offset }
+
+  Zone { first: offset, end: until }
+}
 
 // Adds the offset that takes over when the last one ends. Returns false, and changes nothing, if
 // the last one never ends or `until` isn't after its end.
 pub fn Zone.extend(edit self, offset: Offset, until: Moment?) -> Bool {
+  claim result == (old @end is some(start) and not (until is some(end) and end <= start))
+  claim if result { @end == until } else { self == old self }
+
+  // The new offset holds from the very moment when the last one ends, and no earlier time changes.
+  claim if result and old @end is some(start) {
+    every moment: Moment {
+      @offset_at(moment) == if moment < start { (old self).offset_at(moment) } else { offset }
+    }
+  }
+
   start = @end else return false
   if until is some(end) and end <= start { return false }
   @changes.push(Change { at: start, offset })
