@@ -14,6 +14,9 @@
 - **What if clocks go back across midnight,** as from 00:01 to 23:01, so that a day ends twice?
   The date on the court's clock at the moment of filing decides. Both 23:59:59s are timely, and
   both 00:00:00s are late.
+- **How far does the rule table have to reach?** To 01:00 on the day after each due date, or that
+  date is refused. A table that ends sooner doesn't say whether the clocks then go back into the due
+  date. This supposes that, beyond the table, they never go back by more than an hour.
 - **Should one night's run remember the last?** It doesn't. A run saves nothing, so give it all
   the feeds that bear on the docket, old and new.
 
@@ -40,6 +43,7 @@
 - A receipt counts even if its time is after `--now`.
 - A timestamp may have an offset in place of `Z`, but one with neither is a bad line.
 - A zone's first offset holds for all earlier times, so begin its rows before the oldest deadline.
+- A time that's after the end of a zone's rows is shown with the last offset.
 - Columns may be in any order, and extra ones are ignored. A row can't be longer than 1 MiB.
 - An empty feed is fine. One without its header is reported and skipped.
 - The ledger gives a matched filing's time on the court's clock, and an unmatched one's in UTC. It

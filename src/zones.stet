@@ -55,10 +55,12 @@ pub fn Zone.offset_at(self, moment: Moment) -> Offset {
   if passed == 0 { @first } else { @changes[passed - 1].offset }
 }
 
-// The date on the court's clock, in days since 1970.
-pub fn Zone.day_at(self, moment: Moment) -> Int {
-  (moment.micros() + @offset_at(moment) * micros_per_minute).floor_div(micros_per_day)
+fn local_day(moment: Moment, offset_minutes: Int) -> Int {
+  (moment.micros() + offset_minutes * micros_per_minute).floor_div(micros_per_day)
 }
+
+// The date on the court's clock, in days since 1970.
+pub fn Zone.day_at(self, moment: Moment) -> Int { local_day(moment, @offset_at(moment)) }
 
 // What the court's clock shows, in microseconds since it showed the start of `date`.
 spec fn Zone.clock_since(self, date: Date, moment: Moment) -> Int {
@@ -83,9 +85,30 @@ pub proof fn midnight_decides(zone: Zone, filed_at: Moment, due: Date, next_day:
   claim if zone.clock_since(next_day, filed_at) == 0 { not zone.is_timely(filed_at, due) }
 }
 
-// Whether the rule table reaches past midnight on `due`. If not, a change of clocks that it
-// doesn't list could move that midnight.
+// Whether the rule table reaches an hour past midnight on `due`. If not, a change of clocks that it
+// doesn't list could move that midnight, or go back across it.
 pub fn Zone.covers(self, due: Date) -> Bool {
+  claim result
+    == if @end is some(end) { @clock_since(due, end) >= 25 * 3600 * 1_000_000 } else { true }
+
   end = @end else return true
-  not @is_timely(end - 1us, due)
+  local_day(end, @offset_at(end) - 60) > due.day_number()
+}
+
+// The end of the table can't change a verdict on a date that it covers. `whole` is any zone that
+// agrees with `known` until that ends, and is never more than an hour behind it afterward.
+pub proof fn the_rest_of_the_table_is_not_needed(
+  known: Zone,
+  whole: Zone,
+  filed_at: Moment,
+  due: Date,
+) {
+  require known.covers(due)
+  require if known.end is some(end) and end <= filed_at {
+    whole.offset_at(filed_at) >= known.offset_at(filed_at) - 60
+  } else {
+    whole.offset_at(filed_at) == known.offset_at(filed_at)
+  }
+
+  claim known.is_timely(filed_at, due) == whole.is_timely(filed_at, due)
 }

@@ -48,6 +48,15 @@ test "a zone covers the days that end before its table does" {
   expect not Zone(-180, moment("2027-04-04T03:00:00Z")).covers(date("2027-04-03"))
 }
 
+test "a zone doesn't cover a day that its next change of clocks could bring back" {
+  // St. John's went back from 00:01 to 23:01, so a table that ends there would call 23:59:59 late.
+  expect not Zone(-150, moment("2010-11-07T02:31:00Z")).covers(date("2010-11-06"))
+  expect Zone(-150, moment("2010-11-07T02:31:00Z")).covers(date("2010-11-05"))
+
+  // Havana goes back from 01:00, but only as far as 00:00.
+  expect Zone(-240, moment("2027-11-07T05:00:00Z")).covers(date("2027-11-06"))
+}
+
 test "offsets have to come in order" {
   var zone = Zone(0, moment("2027-01-01T00:00:00Z"))
   expect not zone.extend(60, moment("2027-01-01T00:00:00Z"))
