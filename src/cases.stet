@@ -42,7 +42,16 @@ pub type Case {
 
 // `owed` has each document with its due date, in any order.
 pub fn Case.new(take zone: Frozen<Zone>, owed: [(Text, Date)]) -> Case {
+  claim result.zone == old zone
   claim result.deadlines.size == owed.size
+
+  // The deadlines are exactly those owed, and those of one day keep their order.
+  claim keeps_ties(
+    result.deadlines,
+    owed.map(((document, due)) => Deadline { document, due }),
+    (a, b) => a.due.day_number() < b.due.day_number(),
+  )
+
   claim every deadline in result.deadlines { deadline.filed_at is none }
   claim result.next == 0
 
