@@ -39,6 +39,18 @@ pub type Case {
   }
   // A case never moves past a deadline that isn't met.
   claim every i in 0..@next { @deadlines[i].is_met(@zone) }
+  claim in_filing_order(@zone, @deadlines)
+
+// A document's first filing answers the first one due, the second the second, and so on.
+spec fn in_filing_order(zone: Zone, deadlines: [Deadline]) -> Bool {
+  every j in 0..deadlines.size {
+    every i in 0..j {
+      if deadlines[i].document == deadlines[j].document and deadlines[j].filed_at is some(later) {
+        deadlines[i].was_closed_by(zone, later)
+      }
+    }
+  }
+}
 
 // `owed` has each document with its due date, in any order.
 pub fn Case.new(take zone: Frozen<Zone>, owed: [(Text, Date)]) -> Case {
@@ -66,6 +78,25 @@ fn comes_before(zone: Zone, a: Moment, b: Moment) -> Bool {
   (zone.day_at(a), a) < (zone.day_at(b), b)
 }
 
+// The deadline has a filing, from an earlier local date than `moment`, or else no later that day.
+pub spec fn Deadline.was_closed_by(self, zone: Zone, moment: Moment) -> Bool {
+  @filed_at is some(filed_at)
+    and (zone.day_at(filed_at) < zone.day_at(moment)
+      or zone.day_at(filed_at) == zone.day_at(moment) and filed_at <= moment)
+}
+
+// Every deadline for the document has a filing that's no later than this one.
+pub spec fn Case.has_no_room_for(self, document: Str, filed_at: Moment) -> Bool {
+  every deadline in @deadlines {
+    deadline.document != document or deadline.was_closed_by(@zone, filed_at)
+  }
+}
+
+// How many deadlines this one filing has closed.
+pub spec fn Case.uses_of(self, document: Str, filed_at: Moment) -> Int {
+  @deadlines.count(deadline => deadline.document == document and deadline.filed_at == filed_at)
+}
+
 // What one filing may do to one deadline.
 spec fn is_fair_change(
   zone: Zone,
@@ -80,6 +111,8 @@ spec fn is_fair_change(
     and (before.document == document or after.filed_at == before.filed_at)
     // or undo one that was met,
     and (not before.is_met(zone) or after.is_met(zone))
+    // or trade a filing for a later one,
+    and (if before.filed_at is some(moment) { after.was_closed_by(zone, moment) } else { true })
     // or meet one that it's late for.
     and (zone.is_timely(filed_at, before.due) or after.is_met(zone) == before.is_met(zone))
 }
@@ -112,6 +145,16 @@ pub fn Case.mark(edit self, document: Str, filed_at: Moment) -> Moment? {
   claim (result is none) == (old @deadlines).any(d => d.document == document and d.filed_at is none)
   claim @closed_count() == (old self).closed_count() + if result is none { 1 } else { 0 }
 
+  // No filing is lost, made up or used twice, and only one that has no place is left over.
+  claim every other: Text {
+    every moment: Moment {
+      @uses_of(other, moment) + Int(other == document and result == moment)
+        == (old self).uses_of(other, moment) + Int(other == document and filed_at == moment)
+    }
+  }
+
+  claim if result is some(left_over) { @has_no_room_for(document, left_over) }
+
   // A timely filing meets its deadline, unless an earlier one for the document is still unmet.
   claim every i in 0..@deadlines.size {
     if has_its_turn(@zone, old @deadlines, i, document)
@@ -122,6 +165,17 @@ pub fn Case.mark(edit self, document: Str, filed_at: Moment) -> Moment? {
 
   var unplaced = filed_at
   for at, edit deadline in @deadlines {
+    invariant @zone.day_at(filed_at) <= @zone.day_at(unplaced)
+    invariant every i in at..@deadlines.size { @deadlines[i] == (old @deadlines)[i] }
+    invariant every i in 0..at {
+      is_fair_change(@zone, (old @deadlines)[i], @deadlines[i], document, filed_at)
+    }
+
+    invariant in_filing_order(@zone, @deadlines)
+    invariant every i in 0..at {
+      @deadlines[i].document != document or @deadlines[i].was_closed_by(@zone, unplaced)
+    }
+
     invariant every i in 0..@deadlines.size {
       if has_its_turn(@zone, old @deadlines, i, document)
           and @zone.is_timely(filed_at, @deadlines[i].due) {
