@@ -52,6 +52,10 @@ spec fn in_filing_order(zone: Zone, deadlines: [Deadline]) -> Bool {
   }
 }
 
+pub spec fn Case.has_no_filings(self) -> Bool {
+  every deadline in @deadlines { deadline.filed_at is none }
+}
+
 // `owed` has each document with its due date, in any order.
 pub fn Case.new(take zone: Frozen<Zone>, owed: [(Text, Date)]) -> Case {
   claim result.zone == old zone
@@ -64,7 +68,7 @@ pub fn Case.new(take zone: Frozen<Zone>, owed: [(Text, Date)]) -> Case {
     (a, b) => a.due.day_number() < b.due.day_number(),
   )
 
-  claim every deadline in result.deadlines { deadline.filed_at is none }
+  claim result.has_no_filings()
   claim result.next == 0
 
   var deadlines = owed.map(((document, due)) => Deadline { document, due })

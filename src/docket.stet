@@ -13,8 +13,30 @@ pub type Docket {
   unmatched: List<Receipt> = [],
   repeat_count: Int = 0,
 }
+  // Each receipt that has arrived is in the ledger exactly once, and no other is there at all.
+  claim every receipt: Receipt {
+    @deadlines_closed_by(receipt) + @unmatched.count_of(receipt) == Int(@seen.has(receipt))
+  }
+  // A receipt is unmatched only if earlier filings have closed all of its document's deadlines.
+  claim every receipt in @unmatched {
+    if @cases.get(receipt.case_number) is some(case) {
+      case.has_no_room_for(receipt.document, receipt.filed_at)
+    }
+  }
 
-pub fn Docket.new(take cases: Map<Text, Case>) -> Docket { Docket { cases } }
+spec fn Docket.deadlines_closed_by(self, receipt: Receipt) -> Int {
+  case = @cases.get(receipt.case_number) else return 0
+  case.uses_of(receipt.document, receipt.filed_at)
+}
+
+pub fn Docket.new(take cases: Map<Text, Case>) -> Docket {
+  proved require every _, case in cases { case.has_no_filings() }
+
+  claim identical(result.cases, old cases)
+  claim result.seen.is_empty() and result.repeat_count == 0
+
+  Docket { cases }
+}
 
 fn Docket.mark(edit self, receipt: Receipt) {
   // A receipt is remembered for good, and marks nothing the second time.
@@ -25,6 +47,8 @@ fn Docket.mark(edit self, receipt: Receipt) {
   claim if (old @seen).has(receipt) {
     identical(@cases, old @cases) and @unmatched == old @unmatched
   }
+
+  claim @repeat_count == old @repeat_count + Int((old @seen).has(receipt))
 
   // No receipt is lost or used twice: a new one adds one closed deadline or one unmatched receipt.
   claim if not (old @seen).has(receipt) {

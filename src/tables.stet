@@ -41,6 +41,10 @@ type Draft { zone_name: Text, zone: Frozen<Zone>, owed: List<(Text, Date)> = [] 
 
 // Returns the cases by number, in the order in which the docket first names them.
 pub fn parse_docket(contents: [u8], known_zones: Map<Text, Frozen<Zone>>) -> Map<Text, Case> {
+  claim if succeeds {
+    every _, case in result { case.has_no_filings() }
+  }
+
   var drafts = Map<Text, Draft>()
   for (line, row) in rows.read_all<DocketRow>(contents) {
     zone = known_zones.get(row.zone)
