@@ -206,10 +206,26 @@ pub fn Case.mark(edit self, document: Str, filed_at: Moment) -> Moment? {
   unplaced
 }
 
+// The next deadline is the earliest unmet one: it isn't met, and all before it are.
+pub spec fn Case.is_up_to_date(self) -> Bool {
+  @next == @deadlines.size or not @deadlines[@next].is_met(@zone)
+}
+
+// `later` is this case, with the same deadlines, and it still meets all that this one does.
+pub spec fn Case.is_kept_by(self, later: Case) -> Bool {
+  later.zone == @zone
+    and later.deadlines.size == @deadlines.size
+    and every i, deadline in @deadlines {
+      later.deadlines[i].document == deadline.document
+        and later.deadlines[i].due == deadline.due
+        and (not deadline.is_met(@zone) or later.deadlines[i].is_met(@zone))
+    }
+}
+
 // Moves the case on, past the deadlines that have been met.
 pub fn Case.advance(edit self) {
   claim @deadlines == old @deadlines and @zone == old @zone
-  claim @next == @deadlines.size or not @deadlines[@next].is_met(@zone)
+  claim @is_up_to_date()
 
   // No unmet deadline is due before the next one.
   claim every deadline in @deadlines {

@@ -23,6 +23,18 @@ pub type Docket {
       case.has_no_room_for(receipt.document, receipt.filed_at)
     }
   }
+  // No deadline is added, dropped or moved, and one that was met stays met.
+  claim every method { (old self).is_kept_by(self) }
+
+spec fn Docket.is_kept_by(self, later: Docket) -> Bool {
+  later.cases.keys() == @cases.keys() and every number, case in @cases {
+    later.cases.get(number) is some(later_case) and case.is_kept_by(later_case)
+  }
+}
+
+spec fn Docket.is_up_to_date(self) -> Bool {
+  every _, case in @cases { case.is_up_to_date() }
+}
 
 spec fn Docket.deadlines_closed_by(self, receipt: Receipt) -> Int {
   case = @cases.get(receipt.case_number) else return 0
@@ -34,6 +46,7 @@ pub fn Docket.new(take cases: Map<Text, Case>) -> Docket {
 
   claim identical(result.cases, old cases)
   claim result.seen.is_empty() and result.repeat_count == 0
+  claim result.is_up_to_date()
 
   Docket { cases }
 }
@@ -81,10 +94,25 @@ spec fn Docket.closed_count(self, case_number: Str) -> Int {
 }
 
 fn Docket.advance(edit self, case_number: Str) {
+  claim if (old @cases).get(case_number) is some(before) {
+    @cases.get(case_number) is some(case)
+      and case.is_up_to_date()
+      and case.deadlines == before.deadlines
+  }
+
+  claim every other: Text {
+    other == case_number or @cases.get(other) == (old @cases).get(other)
+  }
+
+  claim identical(self, Docket { ..old self, cases: @cases })
+
   if edit @cases.get(case_number) is some(case) { case.advance() }
 }
 
 fn Docket.snapshot(self) -> Snapshot {
+  claim identical(result.cases, @cases)
+  claim result.unmatched == @unmatched and result.repeat_count == @repeat_count
+
   Snapshot { cases: @cases, unmatched: @unmatched, repeat_count: @repeat_count }
 }
 
@@ -93,6 +121,10 @@ pub locked port SharedDocket = Docket { mark, advance, snapshot }
 // Any number of cores may call this at once. The block keeps readers out between the two calls,
 // when a case may still be waiting on a deadline that has been met.
 pub fn ingest(receipt: Receipt) {
+  // These are the steps of `Docket.after`, since a proof can't follow the docket through its lock.
+  claim SharedDocket.mark.calls.size == 1 and SharedDocket.mark(receipt) called
+  claim after SharedDocket.mark returned _ { SharedDocket.advance(receipt.case_number) called }
+
   atomic SharedDocket {
     SharedDocket.mark(receipt)
     SharedDocket.advance(receipt.case_number)
@@ -100,3 +132,21 @@ pub fn ingest(receipt: Receipt) {
 }
 
 pub fn snapshot() -> Snapshot { SharedDocket.snapshot() }
+
+// What `ingest` makes of a docket, one receipt after another. Only proofs and tests call this.
+pub fn Docket.after(self, receipts: [Receipt]) -> Docket {
+  // Once a receipt has been taken in, every case's next deadline is its earliest unmet one.
+  claim if @is_up_to_date() { result.is_up_to_date() }
+  claim @is_kept_by(result)
+
+  var docket = copy self
+  for receipt in receipts {
+    invariant if @is_up_to_date() { docket.is_up_to_date() }
+    invariant @is_kept_by(docket)
+
+    docket.mark(receipt)
+    docket.advance(receipt.case_number)
+  }
+
+  docket
+}

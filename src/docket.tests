@@ -91,6 +91,14 @@ test "after each receipt, in any order, the docket agrees with the model" (filin
   }
 }
 
+test "the shared docket ends up as the one that the proofs are about" (filings: List<Filing>) {
+  receipts = filings.map(filing => filing.receipt())
+  with SharedDocket = sample_docket() {
+    for receipt in receipts { ingest(receipt) }
+    expect snapshot() == sample_docket().after(receipts).snapshot()
+  }
+}
+
 test "a receipt that arrives twice doesn't meet a second deadline" {
   with SharedDocket = sample_docket() {
     receipt = Filing { case: :a, document: :report, at: :march_13_noon }.receipt()

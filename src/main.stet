@@ -10,6 +10,9 @@ import ./report
 import ./rows { BadLine }
 import ./tables
 
+// Nothing marks a deadline without also advancing its case.
+claim never uses SharedDocket.mark except [docket.ingest]
+
 type Feeds = List<cli.File> where it.size > 0
 type Interval = Duration where it > 0s, "has to be longer than 0s"
 
