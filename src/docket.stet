@@ -1,6 +1,8 @@
 // All the cases, and the one step in which a receipt changes them.
 import ./cases { Case }
 
+part any_order
+
 // Receipts that agree in all three fields are the same receipt.
 pub data Receipt { case_number: Text, document: Text, filed_at: Moment }
 
@@ -139,8 +141,20 @@ pub fn Docket.after(self, receipts: [Receipt]) -> Docket {
   claim if @is_up_to_date() { result.is_up_to_date() }
   claim @is_kept_by(result)
 
+  // Every receipt is taken in, and counts as either new or a repeat.
+  claim every receipt: Receipt {
+    result.seen.has(receipt) == (@seen.has(receipt) or receipts.has(receipt))
+  }
+
+  claim result.seen.size + result.repeat_count == @seen.size + @repeat_count + receipts.size
+
   var docket = copy self
-  for receipt in receipts {
+  for at, receipt in receipts {
+    invariant docket.seen.size + docket.repeat_count == @seen.size + @repeat_count + at
+    invariant every other: Receipt {
+      docket.seen.has(other) == (@seen.has(other) or receipts[..at].has(other))
+    }
+
     invariant if @is_up_to_date() { docket.is_up_to_date() }
     invariant @is_kept_by(docket)
 

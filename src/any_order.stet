@@ -1,0 +1,91 @@
+// Why the order in which receipts arrive doesn't matter: a docket's claims leave only one place for
+// each receipt, so two that have seen the same receipts agree.
+part of docket
+
+// The same receipts, in any order and with any repeats, give each deadline the same filing and each
+// case the same next deadline, and leave the same receipts unmatched.
+pub proof fn order_does_not_matter(start: Docket, some_order: [Receipt], other_order: [Receipt]) {
+  require start.is_up_to_date()
+  require every receipt: Receipt { some_order.has(receipt) == other_order.has(receipt) }
+
+  claim if start.after(some_order) returns a and start.after(other_order) returns b {
+    a.cases.keys() == b.cases.keys()
+      and a.cases == b.cases
+      and is_permutation(a.unmatched, b.unmatched)
+      and a.repeat_count - some_order.size == b.repeat_count - other_order.size
+  }
+
+  if start.after(some_order) returns a and start.after(other_order) returns b {
+    dockets_agree(start, a, b)
+  }
+}
+
+proof fn dockets_agree(start: Docket, a: Docket, b: Docket) {
+  require start.is_kept_by(a), start.is_kept_by(b), a.is_up_to_date(), b.is_up_to_date()
+  require a.seen == b.seen
+
+  claim a.cases == b.cases
+  claim is_permutation(a.unmatched, b.unmatched)
+
+  prove every number, _ in start.cases { a.cases[number] == b.cases[number] } by {
+    filings_agree(a, b, number, a.cases[number].deadlines.size)
+    prove a.cases[number].deadlines == b.cases[number].deadlines
+    prove a.cases[number].next == b.cases[number].next
+  }
+
+  prove every receipt: Receipt {
+    a.deadlines_closed_by(receipt) == b.deadlines_closed_by(receipt)
+  }
+}
+
+// Both dockets have this case, with the same deadlines.
+spec fn owe_the_same(a: Docket, b: Docket, number: Text) -> Bool {
+  a.cases.get(number) is some(ours)
+    and b.cases.get(number) is some(theirs)
+    and ours.zone == theirs.zone
+    and ours.deadlines.size == theirs.deadlines.size
+    and every i, deadline in ours.deadlines {
+      theirs.deadlines[i].document == deadline.document and theirs.deadlines[i].due == deadline.due
+    }
+}
+
+// The case's first `count` deadlines have the same filings in both dockets.
+proof fn filings_agree(a: Docket, b: Docket, number: Text, count: Int) {
+  require owe_the_same(a, b, number), a.seen == b.seen
+  require 0 <= count <= a.cases[number].deadlines.size
+  decreases count
+
+  claim every i in 0..count { a.cases[number].deadlines[i] == b.cases[number].deadlines[i] }
+
+  if count > 0 {
+    filings_agree(a, b, number, count - 1)
+    next_filing_is_no_later(a, b, number, count - 1)
+    next_filing_is_no_later(b, a, number, count - 1)
+  }
+}
+
+// The filing that `a` has at `at` is in `b` too, and can't be at an earlier deadline, or `a` would
+// have used it twice. Wherever else it is, what `b` has at `at` is no later.
+proof fn next_filing_is_no_later(a: Docket, b: Docket, number: Text, at: Int) {
+  require owe_the_same(a, b, number), a.seen == b.seen
+  require 0 <= at < a.cases[number].deadlines.size
+  require every i in 0..at { a.cases[number].deadlines[i] == b.cases[number].deadlines[i] }
+
+  claim if a.cases[number].deadlines[at].filed_at is some(filed_at) {
+    b.cases[number].deadlines[at].was_closed_by(b.cases[number].zone, filed_at)
+  }
+
+  ours = a.cases[number]
+  theirs = b.cases[number]
+  document = ours.deadlines[at].document
+  if ours.deadlines[at].filed_at is some(filed_at) {
+    receipt = Receipt { case_number: number, document, filed_at }
+    prove a.deadlines_closed_by(receipt) == 1
+    prove b.seen.has(receipt)
+    prove every i in 0..at {
+      not (ours.deadlines[i].document == document and ours.deadlines[i].filed_at == filed_at)
+    }
+
+    prove b.unmatched.has(receipt) or b.deadlines_closed_by(receipt) == 1
+  }
+}
