@@ -18,7 +18,15 @@ fn court_time(zone: Zone, moment: Moment) -> Text {
   Timestamp.of(moment).format_with_offset(zone.offset_at(moment))
 }
 
+spec fn can_still_be_met(case: Case, deadline: Deadline, now: Moment) -> Bool {
+  deadline.filed_at is none and case.zone.is_timely(now, deadline.due)
+}
+
 fn deadline_row(number: Str, case: Case, deadline: Deadline, now: Moment) -> Row {
+  claim result.size == 4 and result[..3] == [number, deadline.document, "{deadline.due}"]
+  claim (result[3] == "met") == deadline.is_met(case.zone)
+  claim (result[3] == "pending") == can_still_be_met(case, deadline, now)
+
   [number, deadline.document, "{deadline.due}", deadline.status(case.zone, now).name]
 }
 
@@ -36,6 +44,26 @@ fn deadlines_section(by_number: Map<Text, Case>, now: Moment) -> Text {
 }
 
 fn next_rows(number: Str, case: Case, now: Moment) -> List<Row> {
+  spec first_unmet = case.deadlines.find_where(each => not each.is_met(case.zone))
+  spec first_open = case.deadlines.find_where(each => can_still_be_met(case, each, now))
+
+  // A case says "(all met)" exactly when it's so.
+  claim if case.is_up_to_date() {
+    (result == [[number, "(all met)"]]) == case.deadlines.all(each => each.is_met(case.zone))
+  }
+
+  // Otherwise it shows its earliest unmet deadline, then the earliest that can still be met if
+  // that's another one, and nothing else.
+  claim if case.is_up_to_date() and first_unmet is some(unmet) {
+    result
+      == [deadline_row(number, case, case.deadlines[unmet], now)]
+        + if first_open is some(open) and open != unmet {
+          [deadline_row(number, case, case.deadlines[open], now)]
+        } else {
+          []
+        }
+  }
+
   next = case.next_deadline() else return [[number, "(all met)"]]
   var rows: List<Row> = [deadline_row(number, case, next, now)]
 
@@ -50,6 +78,14 @@ fn next_rows(number: Str, case: Case, now: Moment) -> List<Row> {
 }
 
 fn next_section(by_number: Map<Text, Case>, now: Moment) -> Text {
+  // No case is left out.
+  claim section.calls.size == 1
+  claim before section(_, _, shown) {
+    every number, case in by_number {
+      every row in next_rows(number, case, now) { shown.has(row) }
+    }
+  }
+
   rows = by_number.map((number, case) => next_rows(number, case, now)).flatten()
   section("Next deadlines", ["CASE", "DOCUMENT", "DUE", "STATUS"], rows)
 }

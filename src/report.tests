@@ -1,0 +1,26 @@
+import ./samples { date, moment, new_york }
+
+// A case owes an answer on March 13, a brief on the 14th and a reply on the 20th. Each of `filed`
+// is a document and the March day on which it was filed, and `today` is a day in March too.
+fn next_shown(filed: [(Text, Int)], today: Int) -> Text {
+  owed: List<(Text, time.Date)> = [
+    ("Answer", date("2027-03-13")),
+    ("Brief", date("2027-03-14")),
+    ("Reply", date("2027-03-20")),
+  ]
+  var case = Case(Frozen.of(new_york()), owed)
+  for (document, day) in filed { _ = case.mark(document, moment("2027-03-{day}T17:00:00Z")) }
+  case.advance()
+  next_rows("1", case, moment("2027-03-{today}T17:00:00Z")).map(row => row.join(" ")).join("; ")
+}
+
+test next_shown {
+  [], 13                             => "1 Answer 2027-03-13 pending"
+  [("Answer", 13)], 14               => "1 Brief 2027-03-14 pending"
+  [("Answer", 13), ("Brief", 14), ("Reply", 20)], 21 => "1 (all met)"
+  [("Answer", 13), ("Brief", 14), ("Reply", 21)], 21 => "1 Reply 2027-03-20 missed"
+  [("Brief", 14), ("Reply", 14)], 14 => "1 Answer 2027-03-13 missed"
+  [("Answer", 14)], 14               => "1 Answer 2027-03-13 missed; 1 Brief 2027-03-14 pending"
+  [], 15                             => "1 Answer 2027-03-13 missed; 1 Reply 2027-03-20 pending"
+  [], 21                             => "1 Answer 2027-03-13 missed"
+}
