@@ -21,8 +21,49 @@ fn parse_offset(text: Str) -> Offset? {
 }
 
 pub fn parse_zones(contents: [u8]) -> Map<Text, Frozen<Zone>> {
+  zones_of(rows.read_all<ZoneRow>(contents))
+}
+
+spec fn ZoneRow.has_ended(self, moment: Moment) -> Bool { @until is some(end) and end <= moment }
+
+// The row at `at` is the first of its zone that hasn't ended by `moment`.
+spec fn is_in_force(table: [(Int, ZoneRow)], at: Int, moment: Moment) -> Bool {
+  0 <= at < table.size and not table[at].1.has_ended(moment) and every i in 0..at {
+    table[i].1.zone != table[at].1.zone or table[i].1.has_ended(moment)
+  }
+}
+
+// Going by the first `count` rows, the zone ends when all its rows have, and until then it has the
+// offset of the one that's in force.
+spec fn follows_its_rows(name: Str, zone: Zone, table: [(Int, ZoneRow)], count: Int) -> Bool {
+  0 <= count <= table.size and every moment: Moment {
+    zone_has_ended = zone.end is some(end) and end <= moment
+    rows_have_ended = every i in 0..count {
+      table[i].1.zone != name or table[i].1.has_ended(moment)
+    }
+
+    zone_has_ended == rows_have_ended and every i in 0..count {
+      if table[i].1.zone == name and is_in_force(table, i, moment) {
+        parse_offset(table[i].1.offset) == zone.offset_at(moment)
+      }
+    }
+  }
+}
+
+fn zones_of(table: [(Int, ZoneRow)]) -> Map<Text, Frozen<Zone>> {
+  claim if succeeds {
+    every (_, row) in table { result.has(row.zone) }
+  }
+
+  claim if succeeds {
+    every name, zone in result { follows_its_rows(name, zone, table, table.size) }
+  }
+
   var by_name = Map<Text, Zone>()
-  for (line, row) in rows.read_all<ZoneRow>(contents) {
+  for at, (line, row) in table {
+    invariant every i in 0..at { by_name.has(table[i].1.zone) }
+    invariant every name, zone in by_name { follows_its_rows(name, zone, table, at) }
+
     offset = parse_offset(row.offset)
       else fail BadLine { line, message: "offset: expected one such as -05:00" }
     if edit by_name.get(row.zone) is some(zone) {

@@ -34,6 +34,13 @@ test parse_offset {
   "-05:00:00" => none
 }
 
+test "every offset reads as its minutes" {
+  for minutes in 0..24 * 60 {
+    clock = "{(minutes / 60).zero_pad(2)}:{(minutes % 60).zero_pad(2)}"
+    expect parse_offset("+{clock}") == minutes and parse_offset("-{clock}") == -minutes
+  }
+}
+
 test "a zone's rows needn't be together" {
   expect parse_zones(zone_table)
     == Map.of_pairs([("New_York", Frozen.of(new_york())), ("Guam", Frozen.of(Zone(600, none)))])

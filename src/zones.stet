@@ -7,7 +7,7 @@ const micros_per_day = 86_400_000_000
 type Change { at: Moment, offset: Offset }
 
 // `end` is when the rule table stops describing the zone, or none if its last offset is for good.
-pub type Zone { first: Offset, changes: List<Change> = [], end: Moment? }
+pub type Zone { first: Offset, changes: List<Change> = [], pub readonly end: Moment? }
   claim every i in 0..@changes.size {
     every j in i + 1..@changes.size { @changes[i].at < @changes[j].at }
   }
