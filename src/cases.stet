@@ -56,12 +56,17 @@ pub spec fn Case.has_no_filings(self) -> Bool {
   every deadline in @deadlines { deadline.filed_at is none }
 }
 
+pub spec fn Case.times_owed(self, document: Str, due: Date) -> Int {
+  @deadlines.count(deadline => deadline.document == document and deadline.due == due)
+}
+
 // `owed` has each document with its due date, in any order.
 pub fn Case.new(take zone: Frozen<Zone>, owed: [(Text, Date)]) -> Case {
   claim result.zone == old zone
   claim result.deadlines.size == owed.size
 
   // The deadlines are exactly those owed, and those of one day keep their order.
+  claim every pair: (Text, Date) { result.times_owed(pair.0, pair.1) == owed.count_of(pair) }
   claim keeps_ties(
     result.deadlines,
     owed.map(((document, due)) => Deadline { document, due }),

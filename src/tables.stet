@@ -82,12 +82,57 @@ type Draft { zone_name: Text, zone: Frozen<Zone>, owed: List<(Text, Date)> = [] 
 
 // Returns the cases by number, in the order in which the docket first names them.
 pub fn parse_docket(contents: [u8], known_zones: Map<Text, Frozen<Zone>>) -> Map<Text, Case> {
+  cases_of(rows.read_all<DocketRow>(contents), known_zones)
+}
+
+// How many of the rows say that this case owes this document on this day.
+spec fn times_listed(docket: [(Int, DocketRow)], number: Str, document: Str, due: Date) -> Int {
+  docket.count(((_, row)) => row.case == number and row.document == document and row.due == due)
+}
+
+fn cases_of(docket: [(Int, DocketRow)], known_zones: Map<Text, Frozen<Zone>>) -> Map<Text, Case> {
+  // A docket is refused just if the rule table doesn't cover a row, or a case is in two zones.
+  claim succeeds == every (_, row) in docket {
+    known_zones.get(row.zone) is some(zone)
+      and zone.covers(row.due)
+      and every (_, other) in docket { other.case != row.case or other.zone == row.zone }
+  }
+
+  // Each row is one deadline of its case, judged in the zone that it names, and there are no
+  // others.
   claim if succeeds {
-    every _, case in result { case.has_no_filings() }
+    every (_, row) in docket {
+      result.get(row.case) is some(case) and known_zones.get(row.zone) == case.zone
+    }
+  }
+
+  claim if succeeds {
+    every number, case in result {
+      case.has_no_filings() and every owed: (Text, Date) {
+        case.times_owed(owed.0, owed.1) == times_listed(docket, number, owed.0, owed.1)
+      }
+    }
   }
 
   var drafts = Map<Text, Draft>()
-  for (line, row) in rows.read_all<DocketRow>(contents) {
+  for at, (line, row) in docket {
+    invariant every i in 0..at {
+      drafts.get(docket[i].1.case) is some(draft)
+        and draft.zone_name == docket[i].1.zone
+        and draft.zone.covers(docket[i].1.due)
+    }
+
+    invariant every number, draft in drafts {
+      known_zones.get(draft.zone_name) == draft.zone
+        and any i in 0..at { docket[i].1.case == number }
+    }
+
+    invariant every number, draft in drafts {
+      every owed: (Text, Date) {
+        draft.owed.count_of(owed) == times_listed(docket[..at], number, owed.0, owed.1)
+      }
+    }
+
     zone = known_zones.get(row.zone)
       else fail BadLine { line, message: "the rule table has no zone {row.zone}" }
     if not zone.covers(row.due) {
