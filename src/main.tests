@@ -1,5 +1,6 @@
 // These tests run the real main on a simulated machine.
 import server/scenarios { CommandResult, run_command, start_command, write_file }
+import ./model { Night }
 
 const samples = embed "../sample/"
 const sample_ledger: [u8] = embed "../sample/ledger.txt"
@@ -15,6 +16,24 @@ test "the README's example, with the feeds in either order" with scenarios {
   with_samples(() => {
     result = run_at("2027-03-15T12:00:00Z", each("east.csv west.csv", "west.csv east.csv"))
     expect result == CommandResult { stdout: sample_ledger.utf8_lossy() }
+  })
+}
+
+fn ledger_lines(night: Night) -> List<Text> {
+  write_file("zones.csv", model.zones_file())
+  write_file("docket.csv", night.docket_file())
+  write_file("first", night.feed_file(is_first: true))
+  write_file("second", night.feed_file(is_first: false))
+  result = run_at(night.now_text(), "first second")
+  expect result.exit_code == 0
+  result.stdout.lines().map(line => line.words().list().join(" "))
+}
+
+test "any docket's ledger is the model's, with the receipts in either order" (night: Night)
+    with scenarios {
+  with_samples(() => {
+    expect ledger_lines(night) == night.ledger()
+    expect ledger_lines(Night { ..night, filings: night.filings.reversed() }) == night.ledger()
   })
 }
 

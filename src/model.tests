@@ -1,0 +1,162 @@
+// A night's input with few enough values that things clash, and the ledger that it should give.
+// The model takes all the receipts at once, and shares no code with the program.
+import time { Timestamp }
+
+const march_13 = 20_890 * 86_400  // Times are in seconds since 1970, and this is 00:00 UTC in 2027.
+
+// Offsets are in minutes, and the change is in minutes after `march_13`. In St. John's, the 13th
+// ends twice, and in Havana its midnight is skipped.
+pub table Court | before: Int | change: Int  | after: Int | rows: (Str, Str) {
+  new_york      | -300        | 31 * 60      | -240       | ("-05:00", "-04:00")
+  havana        | -300        | 29 * 60      | -240       | ("-05:00", "-04:00")
+  st_johns      | -150        | 26 * 60 + 31 | -210       | ("-02:30", "-03:30")
+  guam          | 600         | 0            | 600        | ("+10:00", "+10:00")
+}
+
+pub type CaseName = a | b
+pub type Document = answer | report
+pub type Day = Int where 0 <= it <= 2  // In days after March 13.
+
+pub data Owed { case: CaseName, document: Document, due: Day }
+
+// A moment when a day ends by one of a court's two offsets, or the second before.
+pub data Time { day: Day, is_by_old_offset: Bool, is_just_before: Bool }
+pub data Filing { case: CaseName, document: Document, at: Time, is_in_first_feed: Bool }
+
+pub data Night { courts: [Court; 2], docket: List<Owed>, filings: List<Filing>, now: Time }
+
+data Receipt { case: CaseName, document: Document, at: Int }
+
+fn Time.seconds(self, court: Court) -> Int {
+  offset = if @is_by_old_offset { court.before } else { court.after }
+  march_13 + (@day + 1) * 86_400 - offset * 60 - Int(@is_just_before)
+}
+
+fn Court.offset(self, at: Int) -> Int {
+  if at < march_13 + @change * 60 { @before } else { @after }
+}
+
+fn Court.day(self, at: Int) -> Int { (at + @offset(at) * 60 - march_13) / 86_400 }
+
+fn Court.clock(self, at: Int) -> Text {
+  utc(at + @offset(at) * 60).trim_suffix("Z")
+    + if @offset(at) == @before { @rows.0 } else { @rows.1 }
+}
+
+fn utc(at: Int) -> Text { "{Timestamp.of(Moment.from_seconds(at))}" }
+
+fn Owed.date(self) -> Text { "2027-03-{13 + @due}" }
+
+fn Night.court(self, case: CaseName) -> Court { @courts[Int(case)] }
+
+fn Night.receipt(self, filing: Filing) -> Receipt {
+  Receipt {
+    case: filing.case,
+    document: filing.document,
+    at: filing.at.seconds(@court(filing.case)),
+  }
+}
+
+pub fn Night.now_text(self) -> Text { utc(@now.seconds(@courts[0])) }
+
+pub fn zones_file() -> Text {
+  "zone,offset,until\n"
+    + Court.all
+      .map(court => {
+        "{court.name},{court.rows.0},{utc(march_13 + court.change * 60)}\n{court.name},{court.rows.1},\n"
+      })
+      .join("")
+}
+
+pub fn Night.docket_file(self) -> Text {
+  "case,zone,document,due\n"
+    + @docket
+      .map(owed => {
+        "{owed.case.name},{@court(owed.case).name},{owed.document.name},{owed.date()}\n"
+      })
+      .join("")
+}
+
+pub fn Night.feed_file(self, is_first: Bool) -> Text {
+  "case,document,filed_at\n"
+    + @filings
+      .filter(each => each.is_in_first_feed == is_first)
+      .map(each => {
+        "{each.case.name},{each.document.name},{utc(@receipt(each).at)}\n"
+      })
+      .join("")
+}
+
+// Takes the case's receipts out of `left`, and returns its deadlines as (row, status, filing time).
+fn Night.judge(self, case: CaseName, edit left: List<Receipt>) -> List<(Text, Text, Text)> {
+  court = @court(case)
+  var judged = List<(Text, Text, Text)>()
+  for owed in @docket.filter(each => each.case == case).sorted_by(each => each.due) {
+    row = "{case.name} {owed.document.name} {owed.date()}"
+    if left.find_where(each => each.case == case and each.document == owed.document)
+        is some(found) {
+      at = left.remove(found).at
+      judged.push((row, if court.day(at) <= owed.due { "met" } else { "missed" }, court.clock(at)))
+    } else {
+      is_pending = court.day(@now.seconds(@courts[0])) <= owed.due
+      judged.push((row, if is_pending { "pending" } else { "missed" }, ""))
+    }
+  }
+
+  judged
+}
+
+fn Night.unmatched_line(self, receipt: Receipt) -> Text {
+  owed = @docket.filter(each => each.case == receipt.case)
+  reason = if owed.is_empty() {
+    "unknown case"
+  } else if owed.any(each => each.document == receipt.document) {
+    "already filed"
+  } else {
+    "no such deadline"
+  }
+
+  "{utc(receipt.at)} {reason} {receipt.case.name}, {receipt.document.name}"
+}
+
+fn section(title: Str, header: Str, lines: List<Text>) -> List<Text> {
+  if lines.is_empty() { [] } else { ["", copy title, copy header] + lines }
+}
+
+// The ledger's lines, with one space between cells.
+pub fn Night.ledger(self) -> List<Text> {
+  distinct = Set.of(@filings.map(filing => @receipt(filing))).keys()
+  var left = distinct.sorted_by(each => (@court(each.case).day(each.at), each.at))
+  var all = List<(Text, Text, Text)>(), next = List<Text>()
+  for case in Set.of(@docket.map(owed => owed.case)) {
+    judged = @judge(case, edit left)
+    unmet = judged.filter(each => each.1 != "met").map(each => "{each.0} {each.1}")
+    next.push(unmet.first() else "{case.name} (all met)")
+    if unmet.first_where(row => row.ends_with("pending")) is some(row)
+        and unmet[0].ends_with("missed") {
+      next.push(row)
+    }
+
+    all.append(judged)
+  }
+
+  totals =
+    ["met", "missed", "pending"].map(status => "{all.count(each => each.1 == status)} {status}")
+  left.sort_by(each => (each.at, Int(each.case), Int(each.document)))
+  repeats = @filings.size - distinct.size
+  [
+    "Ledger at {@now_text()}",
+    "Deadlines: {totals.join(", ")}. Receipts: {left.size} unmatched, {repeats} repeated.",
+  ]
+    + section(
+      "Deadlines",
+      "CASE DOCUMENT DUE STATUS FILED",
+      all.map(each => copy "{each.0} {each.1} {each.2}".trim()),
+    )
+    + section("Next deadlines", "CASE DOCUMENT DUE STATUS", next)
+    + section(
+      "Receipts that matched nothing",
+      "FILED REASON RECEIPT",
+      left.map(each => @unmatched_line(each)),
+    )
+}
