@@ -66,3 +66,23 @@ test "a feed that's missing or has no header is reported, and the rest are read"
     Problem { feed: "b", line: none, message: "no such file or folder" },
   ]
 }
+
+test "receipts differ by a microsecond or a capital letter, but not by less or by spaces" {
+  (numbers, _) = read_feeds([
+    ("a", "{header}x,Answer,2027-03-14T12:00:00Z\n x , Answer ,2027-03-14T12:00:00.0000009Z\n"),
+    ("b", "{header}x,Answer,2027-03-14T12:00:00.000001Z\nx,answer,2027-03-14T12:00:00Z\n"),
+    ("c", "{header}X,Answer,2027-03-14T12:00:00Z\n"),
+  ])
+  expect numbers == ["X", "x", "x", "x"]
+}
+
+test "a receipt with a blank case or document is a bad line" {
+  (numbers, problems) = read_feeds([
+    ("a", "{header} ,Answer,2027-03-14T12:00:00Z\n1,,2027-03-14T12:00:00Z\n"),
+    ("b", ""),
+    ("c", ""),
+  ])
+  expect numbers == []
+  expect problems.map(each => copy each.message)
+    == ["case: can't be blank", "document: can't be blank"]
+}

@@ -109,6 +109,18 @@ test "a bad table or command line exits with 2, and prints no ledger" with scena
   })
 }
 
+test "if reads or writes fail, part of a ledger never passes for a whole one" with scenarios {
+  with_samples(() => {
+    result = simulate(only: [:error], () => run_at("2027-03-15T12:00:00Z", "east.csv west.csv"))
+    match result.exit_code {
+      0 => expect result.stdout == sample_ledger.utf8_lossy()
+      1 => expect result.stdout.contains("Input that couldn't be read")
+      2 => expect result.stdout == ""
+      else => expect result.exit_code == 3 and result.stderr.contains("the output is incomplete")
+    }
+  })
+}
+
 test "a ledger that can't be written exits with 3" with scenarios {
   with_samples(() => {
     process = start_command("{tables_given} east.csv")
