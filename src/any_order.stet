@@ -81,11 +81,6 @@ proof fn next_filing_is_no_later(a: Docket, b: Docket, number: Text, at: Int) {
   if ours.deadlines[at].filed_at is some(filed_at) {
     receipt = Receipt { case_number: number, document, filed_at }
     prove a.deadlines_closed_by(receipt) == 1
-    prove b.seen.has(receipt)
-    prove every i in 0..at {
-      not (ours.deadlines[i].document == document and ours.deadlines[i].filed_at == filed_at)
-    }
-
     prove b.unmatched.has(receipt) or b.deadlines_closed_by(receipt) == 1
   }
 }

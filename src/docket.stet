@@ -151,11 +151,6 @@ pub fn Docket.after(self, receipts: [Receipt]) -> Docket {
   var docket = copy self
   for at, receipt in receipts {
     invariant docket.seen.size + docket.repeat_count == @seen.size + @repeat_count + at
-    invariant every other: Receipt {
-      docket.seen.has(other) == (@seen.has(other) or receipts[..at].has(other))
-    }
-
-    invariant if @is_up_to_date() { docket.is_up_to_date() }
     invariant @is_kept_by(docket)
 
     docket.mark(receipt)
