@@ -1,5 +1,5 @@
 // All the cases, and the one step in which a receipt changes them.
-import ./cases { Case }
+import ./cases { Case, Deadline }
 
 part any_order
 
@@ -41,6 +41,15 @@ spec fn Docket.is_up_to_date(self) -> Bool {
 spec fn Docket.deadlines_closed_by(self, receipt: Receipt) -> Int {
   case = @cases.get(receipt.case_number) else return 0
   case.uses_of(receipt.document, receipt.filed_at)
+}
+
+// The harm to rule out: a deadline is shown as unmet while a timely receipt for it is set aside.
+pub proof fn no_timely_receipt_goes_to_waste(docket: Docket, receipt: Receipt, deadline: Deadline) {
+  require docket.unmatched.has(receipt), deadline.document == receipt.document
+
+  claim if docket.cases.get(receipt.case_number) is some(case) and case.deadlines.has(deadline) {
+    deadline.is_met(case.zone) or not case.zone.is_timely(receipt.filed_at, deadline.due)
+  }
 }
 
 pub fn Docket.new(take cases: Map<Text, Case>) -> Docket {
