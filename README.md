@@ -22,7 +22,7 @@ Each is CSV, with a header and then one record on each line. [sample/](sample) h
 | File | Columns | |
 |-|-|-|
 | Rule table | `zone,offset,until` | A zone's offsets from UTC, in order, each with the moment when it ends. Leave the last `until` blank if the clocks never change again. |
-| Docket | `case,zone,document,due` | One row for each deadline. A date that the rule table doesn't reach is refused. |
+| Docket | `case,zone,document,due` | One row for each deadline. A date is refused unless the rule table reaches 01:00 the next day. |
 | Feed | `case,document,filed_at` | One row for each receipt, with a time such as `2027-03-15T03:59:59Z`. |
 
 | Exit code | Meaning |
@@ -35,19 +35,43 @@ Each is CSV, with a header and then one record on each line. [sample/](sample) h
 [NOTES.md](NOTES.md) says how late and repeated filings are treated.
 
 ## What's proved
-- Given a zone's offsets, a filing is timely exactly when the court's clock hasn't reached 24:00 on
-  the due date. So 23:59:59 is timely and 00:00:00 is late, whenever the clocks change.
-- Within a case, a timely filing meets its deadline if the earlier ones for that document are met.
-  A filing never meets a deadline that it's late for, undoes one that was met, or touches another
-  document's.
-- A case never moves past an unmet deadline, and advancing it stops at the earliest unmet one.
-- A receipt that arrives twice marks nothing the second time.
-- Each new receipt adds exactly one closed deadline or one unmatched receipt, and leaves other
-  cases alone.
+The proofs start from the rows of the files, once they've been read, and stop at the cells of the
+ledger, before they're laid out.
+
+**Midnight**
+- At each moment that its rows reach, a zone has the offset of the row that's in force.
+- A filing is timely exactly when the court's clock hasn't reached 24:00 on the due date. So
+  23:59:59 is timely and 00:00:00 is late, whenever the clocks change.
+- A docket is refused just if it names an unknown zone, puts a case in two, or has a date whose
+  zone ends before 01:00 the next day. For any other date, what the clocks do beyond the table
+  can't change a verdict, unless they go back by more than an hour.
+
+**Deadlines and receipts**
+- Each row of the docket is one deadline of its case, in the zone that it names, and there are no
+  others. No receipt adds, drops or moves one, and one that was met stays met.
+- Each receipt that has been taken in is there exactly once: it has closed one deadline for its own
+  case and document, or it's unmatched. There's no filing time or unmatched receipt but those.
+- A document's filings answer its deadlines in order. A receipt is unmatched only if no deadline is
+  left for it, so none is unmet while a timely receipt for it is unmatched.
+- A receipt that arrives twice marks nothing the second time, and counts as one repeat.
+
+**Taking receipts in, one at a time**
+- After each receipt, every case's next deadline is its earliest unmet one.
+- The same receipts in any order give the same filings, next deadlines, unmatched receipts and
+  number of repeats.
+- Only one function marks the shared docket, and it then advances that receipt's case. That the
+  cores take these steps one at a time is only tested.
+
+**Next deadlines**
+- Given a case that has been advanced, its rows say "(all met)" exactly when that's so. Otherwise
+  they show its earliest unmet deadline, and then its earliest pending one if that's another.
+- A row says "met" or "pending" exactly when its deadline is, and the section gets every case's rows.
 
 ## What's only tested
-- That every marking is followed by an advance, with no reader in between. Simulated ingesters and
+- That no reader or other ingester comes between a marking and its advance. Simulated ingesters and
   readers on several cores have to get answers that some one-at-a-time order explains.
-- That the ledger doesn't depend on the order in which receipts arrive.
-- Reading the files, passing each receipt's fields to its case, and printing the ledger. One test
-  compares a ledger of 100,000 deadlines around real clock changes with Python's time zones.
+- Reading the files' text, refusing a bad rule table, and passing each receipt on from its feed.
+- Laying out the ledger, with its totals, filing times and other sections, in an order that doesn't
+  depend on the feeds'. Whole ledgers for generated dockets in four zones are compared with a plain
+  model's, and one of 100,000 deadlines around real clock changes with Python's time zones.
+- The exit codes, including when reads and writes fail, and feeds that are pipes.
