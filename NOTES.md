@@ -45,6 +45,8 @@
 - A zone's first offset holds for all earlier times, so begin its rows before the oldest deadline.
 - A time that's after the end of a zone's rows is shown with the last offset.
 - Columns may be in any order, and extra ones are ignored. A row can't be longer than 1 MiB.
+- A pipe that's given twice, by any names, is read once. A file is read each time, and its receipts
+  count as repeats.
 - An empty feed is fine. One without its header is reported and skipped.
 - The ledger gives a matched filing's time on the court's clock, and an unmatched one's in UTC. It
   leaves out a section that has no rows.
