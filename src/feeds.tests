@@ -86,3 +86,13 @@ test "a receipt with a blank case or document is a bad line" {
   expect problems.map(each => copy each.message)
     == ["case: can't be blank", "document: can't be blank"]
 }
+
+test "spaces around a column's name, around quotes or on a line of their own cost no receipt" {
+  (numbers, problems) = read_feeds([
+    ("a", "case, document, filed_at\n1, Answer, 2027-03-14T12:00:00Z\n"),
+    ("b", "{header}2, \"Brief, Opening\" , 2027-03-14T12:00:00Z\n"),
+    ("c", " \n{header}3,Answer,2027-03-14T12:00:00Z\n \n"),
+  ])
+  expect numbers == ["1", "2", "3"]
+  expect problems == []
+}
