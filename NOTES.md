@@ -33,7 +33,8 @@
 ## Other rules
 - Two receipts are the same if their case, document and time (to the microsecond) are, whichever
   feeds they came from. The same document at another time is another filing.
-- Case numbers, documents and zones have to match exactly, apart from spaces around them.
+- Case numbers, documents, zones and the names of columns have to match exactly, apart from spaces
+  around them or their quotes. A line with only spaces is blank, and blank lines are ignored.
 - A receipt doesn't name its court, so a case number means one case across the whole docket, and a
   docket that puts it in two zones is refused.
 - Two identical docket rows are two deadlines, and take two filings. Deadlines that are due on the

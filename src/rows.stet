@@ -6,8 +6,10 @@ pub data BadLine { line: Int, message: Text }
 // A case number, a document or a zone.
 pub type Name = Text where not it.is_empty(), "can't be blank"
 
+const dialect = csv.Options { leniency: csv.Leniency { trim_around_quotes: true } }
+
 pub unique type RowReader {
-  reader: csv.LineReader = csv.named_line_reader(','),
+  reader: csv.LineReader = csv.named_line_reader_with(dialect),
   pub readonly line: Int = 0,  // The number of the last line that was read.
   pub readonly has_header: Bool = false,
 }
@@ -18,7 +20,7 @@ pub fn RowReader.new() -> RowReader { RowReader {} }
 // a header, reading can go on after a failure.
 pub fn RowReader.read<T: csv.Csv + Owned>(edit self, line: [u8]) -> T? {
   @line += 1
-  var outcome = @reader.add_line(line)
+  var outcome = @reader.add_line(line.trim_end())  // So a line of spaces is blank.
 
   // Ending the row here keeps a stray quote from swallowing the lines after it.
   if @reader.is_mid_row() and @reader.end() is :invalid(reason) { outcome = :invalid(reason) }
@@ -39,7 +41,7 @@ pub fn RowReader.read<T: csv.Csv + Owned>(edit self, line: [u8]) -> T? {
 
 // Without this check, a feed with one receipt and no header would pass for an empty one.
 fn RowReader.check_header(edit self, columns: [Text]) {
-  if not columns.all(column => @reader.names.has(column)) {
+  if not columns.all(column => @reader.names.any(name => name.trim() == column)) {
     fail @bad_line("expected a header with the columns {columns.join(",")}")
   }
 
@@ -52,9 +54,7 @@ pub fn RowReader.bad_line(self, message: Str) -> BadLine { BadLine { line: @line
 pub fn read_all<T: csv.Csv + Owned>(contents: [u8]) -> List<(Int, T)> {
   var reader = RowReader(), records = List<(Int, T)>()
   for line in contents.split('\n') {
-    if reader.read<T>(line.strip_suffix("\r") else line) is some(record) {
-      records.push((reader.line, record))
-    }
+    if reader.read<T>(line) is some(record) { records.push((reader.line, record)) }
   }
 
   if not reader.has_header { fail BadLine { line: 1, message: "the file is empty" } }
