@@ -96,3 +96,13 @@ test "spaces around a column's name, around quotes or on a line of their own cos
   expect numbers == ["1", "2", "3"]
   expect problems == []
 }
+
+test "extra columns may share a name, but a feed with two filing times is skipped" {
+  (numbers, problems) = read_feeds([
+    ("a", "case,document,filed_at,attorney,attorney\n1,Answer,2027-03-14T12:00:00Z,Ng,Roy\n"),
+    ("b", "case,document,filed_at,filed_at\n2,Answer,2027-03-14T12:00:00Z,2027-03-15T12:00:00Z\n"),
+    ("c", ""),
+  ])
+  expect numbers == ["1"]
+  expect problems.map(problem => "{problem.feed}{problem.line else 0}") == ["b1"]
+}
