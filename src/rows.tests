@@ -27,6 +27,17 @@ data Cell { value: Value, style: Style }
 
 fn Cell.write(self) -> Text { @style.write(@value.content) }
 
+// A column that's added to the two. Every record has the same cell in it.
+data Extra { name: ExtraName, style: Style, cell: Cell, position: Position }
+type Position = Int where 0 <= it <= 3
+
+table ExtraName | heading: Str {
+  note          | "note"
+  nameless      | ""
+  capital       | "Left"
+  longer        | "left over"
+}
+
 type Line = record(Cell, Cell) | blank(Padding)
 
 data Sheet {
@@ -34,21 +45,32 @@ data Sheet {
   blank_lines_first: List<Padding>,
   header: (Style, Style),
   is_right_first: Bool,
+  extras: List<Extra>,
   body: List<Line>,
   has_crlf: Bool,
   has_last_newline: Bool,
 }
 
-fn Sheet.row(self, left: Text, right: Text) -> Text {
-  if @is_right_first { "{right},{left}" } else { "{left},{right}" }
+fn Sheet.row(self, left: Text, right: Text, write_extra: fn(Extra) -> Text) -> Text {
+  var cells: List<Text> = if @is_right_first { [right, left] } else { [left, right] }
+  for extra in @extras {
+    cells.insert(min(extra.position, cells.size), write_extra(extra))
+  }
+
+  cells.join(",")
+}
+
+fn Sheet.header_row(self) -> Text {
+  (left, right) = @header
+  @row(left.write("left"), right.write("right"), extra => extra.style.write(extra.name.heading))
 }
 
 fn Sheet.contents(self) -> Text {
   var lines = @blank_lines_first.map(padding => copy padding.characters)
-  lines.push(@row(@header.0.write("left"), @header.1.write("right")))
+  lines.push(@header_row())
   for line in @body {
     lines.push(match line {
-      :record(left, right) => @row(left.write(), right.write())
+      :record(left, right) => @row(left.write(), right.write(), extra => extra.cell.write())
       :blank(padding) => copy padding.characters
     })
   }
@@ -68,4 +90,9 @@ test "any layout gives the records that were written, each with its line" (sheet
   }
 
   expect read_all<Pair>(sheet.contents()) == written
+}
+
+test "a header that names a needed column twice is refused" (sheet: Sheet, style: Style) {
+  header = "{sheet.header_row()},{style.write(each("left", "right"))}"
+  expect read_all<Pair>(header) fails BadLine { line: 1, .. }
 }
