@@ -45,7 +45,9 @@
 - A timestamp may have an offset in place of `Z`, but one with neither is a bad line.
 - A zone's first offset holds for all earlier times, so begin its rows before the oldest deadline.
 - A time that's after the end of a zone's rows is shown with the last offset.
-- Columns may be in any order, and extra ones are ignored. A row can't be longer than 1 MiB.
+- Columns may be in any order, and extra ones are ignored, whatever they're called. A header that
+  names a needed column twice is refused.
+- A row can't be longer than 1 MiB. All of it has to be UTF-8 and on one line, even an extra column.
 - A pipe that's given twice, by any names, is read once. A file is read each time, and its receipts
   count as repeats.
 - An empty feed is fine. One without its header is reported and skipped.

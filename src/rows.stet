@@ -6,7 +6,10 @@ pub data BadLine { line: Int, message: Text }
 // A case number, a document or a zone.
 pub type Name = Text where not it.is_empty(), "can't be blank"
 
-const dialect = csv.Options { leniency: csv.Leniency { trim_around_quotes: true } }
+const dialect = csv.Options {
+  leniency: csv.Leniency { trim_around_quotes: true },
+  header_rules: csv.HeaderRules { duplicate_names: :first },  // Only for extra columns.
+}
 
 pub unique type RowReader {
   reader: csv.LineReader = csv.named_line_reader_with(dialect),
@@ -41,8 +44,15 @@ pub fn RowReader.read<T: csv.Csv + Owned>(edit self, line: [u8]) -> T? {
 
 // Without this check, a feed with one receipt and no header would pass for an empty one.
 fn RowReader.check_header(edit self, columns: [Text]) {
-  if not columns.all(column => @reader.names.any(name => name.trim() == column)) {
-    fail @bad_line("expected a header with the columns {columns.join(",")}")
+  for column in columns {
+    count = @reader.names.count(name => name.trim() == column)
+    if count == 0 {
+      fail @bad_line("expected a header with the columns {columns.join(",")}")
+    }
+
+    if count > 1 {
+      fail @bad_line("the header has more than one column called {column}")
+    }
   }
 
   @has_header = true
