@@ -1,16 +1,36 @@
 # Notes
 
 ## Open questions about the spec
+- **Which deadline does a filing answer, if a case owes the same document several times?** A receipt
+  doesn't say. The first filing answers the first one due, the second the second, and so on, so
+  January's report, filed a minute late, doesn't pass for February's. But these go wrong with no
+  warning:
+  - February's is shown as **met though it was never filed**, if January's is filed again as a
+    correction, if two feeds give January's slightly different times, or if the clerk takes
+    January's row off the docket while its receipt is still in a feed.
+  - February's is shown as **missed though it was filed on time**, if January's never was.
+
+  For now, a docket has to name such documents apart, where the court does. The alternative is a
+  docket column for the first day on which a filing counts.
 - **Does a late filing move its case on?** The spec says that each receipt moves its case on, but
   also that the next deadline is always the earliest *unmet* one, and only a timely filing meets
   one. The second rule wins: a late filing closes its deadline as missed, and that stays the case's
   next deadline until the clerk amends the docket. So that it can't hide what's coming, the ledger
   shows the case's earliest pending deadline right below it.
-- **Which deadline does a filing answer, if a case owes the same document several times?** The
-  first filing answers the first one due, the second the second, and so on. So January's report,
-  filed a minute late, never passes for February's. But if January's is never filed, February's is
-  taken for it, and a corrected copy of January's is taken for February's. A receipt doesn't say
-  which is meant, so a docket should name such documents apart where the court does.
+- **How far back does the rule table have to go?** A row doesn't say when it starts, so a zone's
+  first offset holds for all earlier times, and no date is refused as too early. The sample table
+  begins in winter, so it calls a New York filing at 00:30 on 2026-10-31 timely for the 30th. For
+  now, begin a zone's rows before its oldest deadline. The alternative is a column for the start.
+- **Should a feed that may have been cut short be reported?** An empty feed, and a last line with no
+  line ending, count as whole. So a download that failed can leave deadlines missed with exit code
+  0, and "Answer to Amended Complaint", cut short in the last column, can meet "Answer". The
+  alternative is to report both, which would also refuse some good files.
+- **Should stopping a run print its ledger?** Ctrl-C or a kill prints nothing, and what was read
+  from a pipe can't be read again. For now, use `--every`, though its ledgers look just like the
+  last one.
+- **Should a receipt with an unlikely time count?** Any time does, even one after `--now`. A receipt
+  dated 1970 meets its deadline, and one dated next year makes a deadline missed before it's due.
+  The alternative is to list such receipts as unmatched.
 - **What if clocks go back across midnight,** as from 00:01 to 23:01, so that a day ends twice?
   The date on the court's clock at the moment of filing decides. Both 23:59:59s are timely, and
   both 00:00:00s are late.
@@ -41,15 +61,14 @@
   same day keep the docket's order.
 - If a document is filed more often than it's owed, the latest filings are the unmatched ones.
 - A due date is taken as written, and isn't moved for a weekend or a holiday.
-- A receipt counts even if its time is after `--now`.
 - A timestamp may have an offset in place of `Z`, but one with neither is a bad line.
-- A zone's first offset holds for all earlier times, so begin its rows before the oldest deadline.
 - A time that's after the end of a zone's rows is shown with the last offset.
 - Columns may be in any order, and extra ones are ignored, whatever they're called. A header that
   names a needed column twice is refused.
 - A row can't be longer than 1 MiB. All of it has to be UTF-8 and on one line, even an extra column.
+- A pipe's feed ends once no writer has it open, and isn't opened again.
 - A pipe that's given twice, by any names, is read once. A file is read each time, and its receipts
   count as repeats.
-- An empty feed is fine. One without its header is reported and skipped.
+- A feed that has rows but no header is reported and skipped.
 - The ledger gives a matched filing's time on the court's clock, and an unmatched one's in UTC. It
   leaves out a section that has no rows.
