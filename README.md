@@ -15,13 +15,15 @@ That prints [sample/ledger.txt](sample/ledger.txt).
 - A feed may be a named pipe that stays open all night. `--every 10m` prints the ledger so far at
   that interval, as well as at the end.
 - Nothing is saved, so give each run all the feeds that bear on the docket, old and new.
+- If a case owes the same document more than once, name each one apart if you can. Otherwise a
+  filing may be taken for the wrong one.
 
 ## The files
-Each is CSV, with a header and then one record on each line. [sample/](sample) has examples.
+Each is CSV in UTF-8, with a header and then one record on each line. See [sample/](sample).
 
 | File | Columns | |
 |-|-|-|
-| Rule table | `zone,offset,until` | A zone's offsets from UTC, in order, each with the moment when it ends. Leave the last `until` blank if the clocks never change again. |
+| Rule table | `zone,offset,until` | A zone's offsets from UTC, in order, each with the moment when it ends. Begin before the oldest deadline. Leave the last `until` blank if the clocks never change again. |
 | Docket | `case,zone,document,due` | One row for each deadline. A date is refused unless the rule table reaches 01:00 the next day. |
 | Feed | `case,document,filed_at` | One row for each receipt, with a time such as `2027-03-15T03:59:59Z`. |
 
@@ -39,11 +41,12 @@ The proofs start from the rows of the files, once they've been read, and stop at
 ledger, before they're laid out.
 
 **Midnight**
-- At each moment that its rows reach, a zone has the offset of the row that's in force.
+- Until its rows run out, a zone has the offset of the first one that hasn't ended. Nothing checks
+  that they begin early enough, so an older deadline may be judged by the wrong midnight.
 - A filing is timely exactly when the court's clock hasn't reached 24:00 on the due date. So
   23:59:59 is timely and 00:00:00 is late, whenever the clocks change.
 - A docket is refused just if it names an unknown zone, puts a case in two, or has a date whose
-  zone ends before 01:00 the next day. For any other date, what the clocks do beyond the table
+  zone ends before 01:00 the next day. For any other date, what the clocks do after the table ends
   can't change a verdict, unless they go back by more than an hour.
 
 **Deadlines and receipts**
@@ -51,9 +54,13 @@ ledger, before they're laid out.
   others. No receipt adds, drops or moves one, and one that was met stays met.
 - Each receipt that has been taken in is there exactly once: it has closed one deadline for its own
   case and document, or it's unmatched. There's no filing time or unmatched receipt but those.
-- A document's filings answer its deadlines in order. A receipt is unmatched only if no deadline is
-  left for it, so none is unmet while a timely receipt for it is unmatched.
-- A receipt that arrives twice marks nothing the second time, and counts as one repeat.
+- A document's first filing answers its first deadline, the second its second, and so on. That may
+  not be the one that the filer meant, so a document that's owed more than once can be shown as met
+  with no filing of its own, or as missed despite a timely one.
+- A receipt is unmatched only if no deadline is left for it. So no deadline is unmet while a timely
+  receipt for it is unmatched.
+- A receipt that arrives twice, with exactly the same case, document and time, marks nothing the
+  second time, and counts as one repeat.
 
 **Taking receipts in, one at a time**
 - After each receipt, every case's next deadline is its earliest unmet one.
@@ -70,8 +77,11 @@ ledger, before they're laid out.
 ## What's only tested
 - That no reader or other ingester comes between a marking and its advance. Simulated ingesters and
   readers on several cores have to get answers that some one-at-a-time order explains.
-- Reading the files' text, refusing a bad rule table, and passing each receipt on from its feed.
+- Reading the files' text, including times and offsets. Spacing, quotes and extra columns are tried
+  in generated layouts.
+- Refusing a bad rule table, and passing each receipt on from its feed.
 - Laying out the ledger, with its totals, filing times and other sections, in an order that doesn't
   depend on the feeds'. Whole ledgers for generated dockets in four zones are compared with a plain
   model's, and one of 100,000 deadlines around real clock changes with Python's time zones.
-- The exit codes, including when reads and writes fail, and feeds that are pipes.
+- The exit codes, including when reads and writes fail, and feeds that are pipes or are given
+  more than once.
