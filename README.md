@@ -72,7 +72,7 @@ ledger, before they're laid out.
 **Next deadlines**
 - Given a case that has been advanced, its rows say "(all met)" exactly when that's so. Otherwise
   they show its earliest unmet deadline, and then its earliest pending one if that's another.
-- A row says "met" or "pending" exactly when its deadline is, and the section gets every case's rows.
+- A row says "met" or "pending" exactly when its deadline is, and no case is left out.
 
 ## What's only tested
 - That no reader or other ingester comes between a marking and its advance. Simulated ingesters and
