@@ -35,12 +35,19 @@ fn ledger_lines(night: Night) -> List<Text> {
   result.stdout.lines().map(line => line.words().list().join(" "))
 }
 
+fn expect_ledger_is_the_models(night: Night) {
+  expect ledger_lines(night) == night.ledger()
+  expect ledger_lines(Night { ..night, filings: night.filings.reversed() }) == night.ledger()
+}
+
 test "any docket's ledger is the model's, with the receipts in either order" (night: Night)
     with scenarios {
-  with_samples(() => {
-    expect ledger_lines(night) == night.ledger()
-    expect ledger_lines(Night { ..night, filings: night.filings.reversed() }) == night.ledger()
-  })
+  with_samples(() => expect_ledger_is_the_models(night.without_opens()))
+}
+
+test "whenever deadlines open, a filing answers only one that it belongs to" (night: Night)
+    with scenarios {
+  with_samples(() => expect_ledger_is_the_models(night.without_impossible_rows()))
 }
 
 test "a deadline with no filing is missed from the court's midnight" with scenarios {

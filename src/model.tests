@@ -17,7 +17,7 @@ pub type CaseName = a | b
 pub type Document = answer | report
 pub type Day = Int where 0 <= it <= 2  // In days after March 13.
 
-pub data Owed { case: CaseName, document: Document, due: Day }
+pub data Owed { case: CaseName, document: Document, due: Day, opens: Day? }
 
 // A moment when a day ends by one of a court's two offsets, or the second before.
 pub data Time { day: Day, is_by_old_offset: Bool, is_just_before: Bool }
@@ -45,7 +45,36 @@ fn Court.clock(self, at: Int) -> Text {
 
 fn utc(at: Int) -> Text { "{Timestamp.of(Moment.from_seconds(at))}" }
 
-fn Owed.date(self) -> Text { "2027-03-{13 + @due}" }
+fn date(day: Day) -> Text { "2027-03-{13 + day}" }
+
+// A blank is earlier than any date.
+fn Owed.first_day(self) -> Int {
+  if @opens is some(day) { day } else { -1 }
+}
+
+// Whether the row opens after it's due, or before one that opens earlier is past due.
+fn Owed.is_impossible(self, docket: [Owed]) -> Bool {
+  @first_day() > @due or docket.any(other => {
+    other.case == @case
+      and other.document == @document
+      and other.first_day() < @first_day() <= other.due
+  })
+}
+
+pub fn Night.without_opens(self) -> Night {
+  Night { ..self, docket: @docket.map(owed => Owed { ..owed, opens: none }) }
+}
+
+// Leaves out each row that would get the docket refused.
+pub fn Night.without_impossible_rows(self) -> Night {
+  var docket = List<Owed>()
+  for owed in @docket {
+    longer = docket + [owed]
+    if not longer.any(each => each.is_impossible(longer)) { docket.push(owed) }
+  }
+
+  Night { ..self, docket }
+}
 
 fn Night.court(self, case: CaseName) -> Court { @courts[Int(case)] }
 
@@ -69,10 +98,11 @@ pub fn zones_file() -> Text {
 }
 
 pub fn Night.docket_file(self) -> Text {
-  "case,zone,document,due\n"
+  "case,zone,document,due,opens\n"
     + @docket
       .map(owed => {
-        "{owed.case.name},{@court(owed.case).name},{owed.document.name},{owed.date()}\n"
+        opens = owed.opens.map(day => date(day)) else ""
+        "{owed.case.name},{@court(owed.case).name},{owed.document.name},{date(owed.due)},{opens}\n"
       })
       .join("")
 }
@@ -87,14 +117,25 @@ pub fn Night.feed_file(self, is_first: Bool) -> Text {
       .join("")
 }
 
+// The deadlines for the receipt's case and document that have the latest opening on or before its
+// date.
+fn Night.owners(self, receipt: Receipt) -> List<Owed> {
+  open = @docket.filter(each => {
+    each.case == receipt.case
+      and each.document == receipt.document
+      and each.first_day() <= @court(receipt.case).day(receipt.at)
+  })
+
+  open.filter(each => open.all(other => other.first_day() <= each.first_day()))
+}
+
 // Takes the case's receipts out of `left`, and returns its deadlines as (row, status, filing time).
 fn Night.judge(self, case: CaseName, edit left: List<Receipt>) -> List<(Text, Text, Text)> {
   court = @court(case)
   var judged = List<(Text, Text, Text)>()
   for owed in @docket.filter(each => each.case == case).sorted_by(each => each.due) {
-    row = "{case.name} {owed.document.name} {owed.date()}"
-    if left.find_where(each => each.case == case and each.document == owed.document)
-        is some(found) {
+    row = "{case.name} {owed.document.name} {date(owed.due)}"
+    if left.find_where(each => @owners(each).has(owed)) is some(found) {
       at = left.remove(found).at
       judged.push((row, if court.day(at) <= owed.due { "met" } else { "missed" }, court.clock(at)))
     } else {
@@ -111,7 +152,7 @@ fn Night.unmatched_line(self, receipt: Receipt) -> Text {
   reason = if owed.is_empty() {
     "unknown case"
   } else if owed.any(each => each.document == receipt.document) {
-    "already filed"
+    if @owners(receipt).is_empty() { "too early" } else { "already filed" }
   } else {
     "no such deadline"
   }
