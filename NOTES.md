@@ -1,17 +1,6 @@
 # Notes
 
 ## Open questions about the spec
-- **Which deadline does a filing answer, if a case owes the same document several times?** A receipt
-  doesn't say. The first filing answers the first one due, the second the second, and so on, so
-  January's report, filed a minute late, doesn't pass for February's. But these go wrong with no
-  warning:
-  - February's is shown as **met though it was never filed**, if January's is filed again as a
-    correction, if two feeds give January's slightly different times, or if the clerk takes
-    January's row off the docket while its receipt is still in a feed.
-  - February's is shown as **missed though it was filed on time**, if January's never was.
-
-  For now, a docket has to name such documents apart, where the court does. The alternative is a
-  docket column for the first day on which a filing counts.
 - **Does a late filing move its case on?** The spec says that each receipt moves its case on, but
   also that the next deadline is always the earliest *unmet* one, and only a timely filing meets
   one. The second rule wins: a late filing closes its deadline as missed, and that stays the case's
@@ -49,8 +38,17 @@
 5. No receipt is lost: each closes one deadline, or is listed as matching nothing.
 6. A deadline that was met stays met.
 7. The ledger is the same in whatever order the receipts arrive.
+8. A filing never answers a deadline before that deadline opens, by the court's clock.
+9. No deadline is unmet while a timely receipt that belongs to it is unmatched.
 
 ## Other rules
+- A filing belongs to those deadlines for its case and document that have the latest `opens` on or
+  before its date on the court's clock. It answers no others, even if they're unmet. A blank `opens`,
+  or no such column, is earlier than any date.
+- Deadlines with the same `opens` take their filings in order: the first filing answers the first
+  one due, and so on, even if it's late. The latest filings are the ones left over, and are
+  unmatched as "already filed".
+- A filing from before every `opens` for its case and document is unmatched as "too early".
 - Two receipts are the same if their case, document and time (to the microsecond) are, whichever
   feeds they came from. The same document at another time is another filing.
 - Case numbers, documents, zones and the names of columns have to match exactly, apart from spaces
@@ -59,12 +57,11 @@
   docket that puts it in two zones is refused.
 - Two identical docket rows are two deadlines, and take two filings. Deadlines that are due on the
   same day keep the docket's order.
-- If a document is filed more often than it's owed, the latest filings are the unmatched ones.
 - A due date is taken as written, and isn't moved for a weekend or a holiday.
 - A timestamp may have an offset in place of `Z`, but one with neither is a bad line.
 - A time that's after the end of a zone's rows is shown with the last offset.
 - Columns may be in any order, and extra ones are ignored, whatever they're called. A header that
-  names a needed column twice is refused.
+  names one of its own columns twice is refused.
 - A row can't be longer than 1 MiB. All of it has to be UTF-8 and on one line, even an extra column.
 - A pipe's feed ends once no writer has it open, and isn't opened again.
 - A pipe that's given twice, by any names, is read once. A file is read each time, and its receipts

@@ -15,8 +15,8 @@ That prints [sample/ledger.txt](sample/ledger.txt).
 - A feed may be a named pipe that stays open all night. `--every 10m` prints the ledger so far at
   that interval, as well as at the end.
 - Nothing is saved, so give each run all the feeds that bear on the docket, old and new.
-- If a case owes the same document more than once, name each one apart if you can. Otherwise a
-  filing may be taken for the wrong one.
+- If a case owes the same document more than once, give each deadline the day when it `opens`.
+  Otherwise a filing may be taken for the wrong one.
 
 ## The files
 Each is CSV in UTF-8, with a header and then one record on each line. See [sample/](sample).
@@ -24,7 +24,7 @@ Each is CSV in UTF-8, with a header and then one record on each line. See [sampl
 | File | Columns | |
 |-|-|-|
 | Rule table | `zone,offset,until` | A zone's offsets from UTC, in order, each with the moment when it ends. Begin before the oldest deadline. Leave the last `until` blank if the clocks never change again. |
-| Docket | `case,zone,document,due` | One row for each deadline. A date is refused unless the rule table reaches 01:00 the next day. |
+| Docket | `case,zone,document,due`, and optionally `opens` | One row for each deadline. `opens` is the first day on which a filing counts for it. A date is refused unless the rule table reaches 01:00 the next day. |
 | Feed | `case,document,filed_at` | One row for each receipt, with a time such as `2027-03-15T03:59:59Z`. |
 
 | Exit code | Meaning |

@@ -45,7 +45,9 @@ spec fn owe_the_same(a: Docket, b: Docket, number: Text) -> Bool {
     and ours.zone == theirs.zone
     and ours.deadlines.size == theirs.deadlines.size
     and every i, deadline in ours.deadlines {
-      theirs.deadlines[i].document == deadline.document and theirs.deadlines[i].due == deadline.due
+      theirs.deadlines[i].document == deadline.document
+        and theirs.deadlines[i].due == deadline.due
+        and theirs.deadlines[i].opens == deadline.opens
     }
 }
 

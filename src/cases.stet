@@ -3,7 +3,13 @@ import time { Date }
 import ./zones { Zone }
 
 // A filing closes a deadline. It also meets the deadline if it's timely.
-pub data Deadline { document: Text, due: Date, filed_at: Moment? = none }
+pub data Deadline { document: Text, due: Date, opens: Date? = none, filed_at: Moment? = none }
+
+// The first day on which a filing counts, in days since 1970. With no `opens`, it's earlier than
+// any date.
+pub fn Deadline.first_day(self) -> Int {
+  if @opens is some(date) { date.day_number() } else { Int.min_value() }
+}
 
 pub fn Deadline.is_met(self, zone: Zone) -> Bool {
   @filed_at is some(moment) and zone.is_timely(moment, @due)
@@ -40,12 +46,33 @@ pub type Case {
   // A case never moves past a deadline that isn't met.
   claim every i in 0..@next { @deadlines[i].is_met(@zone) }
   claim in_filing_order(@zone, @deadlines)
+  // A filing only ever answers a deadline that it belongs to.
+  claim every deadline in @deadlines {
+    if deadline.filed_at is some(moment) { @belongs_to(deadline, deadline.document, moment) }
+  }
 
-// A document's first filing answers the first one due, the second the second, and so on.
+// The deadline is for the document, and is open on the filing's date by the court's clock.
+pub spec fn Deadline.is_open_to(self, zone: Zone, document: Str, filed_at: Moment) -> Bool {
+  @document == document and @first_day() <= zone.day_at(filed_at)
+}
+
+// A filing belongs to those of the deadlines that are open to it which opened last.
+pub spec fn Case.belongs_to(self, deadline: Deadline, document: Str, filed_at: Moment) -> Bool {
+  deadline.is_open_to(@zone, document, filed_at) and every other in @deadlines {
+    not other.is_open_to(@zone, document, filed_at) or other.first_day() <= deadline.first_day()
+  }
+}
+
+// They're for one document and open together, so the same filings belong to both.
+spec fn Deadline.shares_filings_with(self, other: Deadline) -> Bool {
+  @document == other.document and @first_day() == other.first_day()
+}
+
+// Of deadlines that share filings, the first one due gets the first, and so on.
 spec fn in_filing_order(zone: Zone, deadlines: [Deadline]) -> Bool {
   every j in 0..deadlines.size {
     every i in 0..j {
-      if deadlines[i].document == deadlines[j].document and deadlines[j].filed_at is some(later) {
+      if deadlines[i].shares_filings_with(deadlines[j]) and deadlines[j].filed_at is some(later) {
         deadlines[i].was_closed_by(zone, later)
       }
     }
@@ -56,29 +83,43 @@ pub spec fn Case.has_no_filings(self) -> Bool {
   every deadline in @deadlines { deadline.filed_at is none }
 }
 
-pub spec fn Case.times_owed(self, document: Str, due: Date) -> Int {
-  @deadlines.count(deadline => deadline.document == document and deadline.due == due)
-}
+// `owed` may be in any order.
+pub fn Case.new(take zone: Frozen<Zone>, owed: [Deadline]) -> Case {
+  proved require every deadline in owed { deadline.filed_at is none }
 
-// `owed` has each document with its due date, in any order.
-pub fn Case.new(take zone: Frozen<Zone>, owed: [(Text, Date)]) -> Case {
   claim result.zone == old zone
   claim result.deadlines.size == owed.size
 
   // The deadlines are exactly those owed, and those of one day keep their order.
-  claim every pair: (Text, Date) { result.times_owed(pair.0, pair.1) == owed.count_of(pair) }
-  claim keeps_ties(
-    result.deadlines,
-    owed.map(((document, due)) => Deadline { document, due }),
-    (a, b) => a.due.day_number() < b.due.day_number(),
-  )
+  claim every deadline: Deadline {
+    result.deadlines.count_of(deadline) == owed.count_of(deadline)
+  }
+
+  claim keeps_ties(result.deadlines, owed, (a, b) => a.due.day_number() < b.due.day_number())
 
   claim result.has_no_filings()
   claim result.next == 0
 
-  var deadlines = owed.map(((document, due)) => Deadline { document, due })
-  deadlines.sort_by(deadline => deadline.due.day_number())
-  Case { zone, deadlines }
+  Case { zone, deadlines: owed.sorted_by(deadline => deadline.due.day_number()) }
+}
+
+// The first day of the deadlines that a filing belongs to, or none if no deadline is open to it.
+pub fn Case.opening_for(self, document: Str, filed_at: Moment) -> Int? {
+  claim (result is none) == @deadlines.all(each => not each.is_open_to(@zone, document, filed_at))
+  claim every deadline in @deadlines {
+    @belongs_to(deadline, document, filed_at)
+      == (deadline.document == document and result == deadline.first_day())
+  }
+
+  day = @zone.day_at(filed_at)
+  var latest: Int? = none
+  for deadline in @deadlines {
+    first_day = deadline.first_day()
+    if latest is some(found) and first_day <= found { continue }
+    if first_day <= day and deadline.document == document { latest = first_day }
+  }
+
+  latest
 }
 
 // Filings are ordered by local date first, since clocks that go back across midnight can make a
@@ -94,10 +135,10 @@ pub spec fn Deadline.was_closed_by(self, zone: Zone, moment: Moment) -> Bool {
       or zone.day_at(filed_at) == zone.day_at(moment) and filed_at <= moment)
 }
 
-// Every deadline for the document has a filing that's no later than this one.
+// Every deadline that the filing belongs to has one that's no later.
 pub spec fn Case.has_no_room_for(self, document: Str, filed_at: Moment) -> Bool {
   every deadline in @deadlines {
-    deadline.document != document or deadline.was_closed_by(@zone, filed_at)
+    not @belongs_to(deadline, document, filed_at) or deadline.was_closed_by(@zone, filed_at)
   }
 }
 
@@ -116,6 +157,7 @@ spec fn is_fair_change(
 ) -> Bool {
   after.document == before.document
     and after.due == before.due
+    and after.opens == before.opens
     // It doesn't touch another document's deadline,
     and (before.document == document or after.filed_at == before.filed_at)
     // or undo one that was met,
@@ -126,19 +168,21 @@ spec fn is_fair_change(
     and (zone.is_timely(filed_at, before.due) or after.is_met(zone) == before.is_met(zone))
 }
 
-// The deadline at `at` is for this document, and all the earlier ones for it are met.
-spec fn has_its_turn(zone: Zone, deadlines: [Deadline], at: Int, document: Str) -> Bool {
-  0 <= at < deadlines.size and deadlines[at].document == document and every i in 0..at {
-    deadlines[i].document != document or deadlines[i].is_met(zone)
-  }
+// The filing belongs to the deadline at `at`, and all the earlier ones that share it are met.
+spec fn Case.has_its_turn(self, at: Int, document: Str, filed_at: Moment) -> Bool {
+  0 <= at < @deadlines.size
+    and @belongs_to(@deadlines[at], document, filed_at)
+    and every i in 0..at {
+      not @deadlines[i].shares_filings_with(@deadlines[at]) or @deadlines[i].is_met(@zone)
+    }
 }
 
 pub spec fn Case.closed_count(self) -> Int {
   @deadlines.count(deadline => deadline.filed_at is not none)
 }
 
-// Gives a filing to the deadlines for its document, so that the first filing answers the first one
-// due, the second the second, and so on. Feeds deliver filings in any order, so one may take a
+// Gives a filing to the deadlines that it belongs to, so that the first filing answers the first
+// one due, the second the second, and so on. Feeds deliver filings in any order, so one may take a
 // later filing's place, and push that on to the next deadline. Returns the filing that's left with
 // no deadline, if there is one.
 //
@@ -150,8 +194,11 @@ pub fn Case.mark(edit self, document: Str, filed_at: Moment) -> Moment? {
     is_fair_change(@zone, (old @deadlines)[i], @deadlines[i], document, filed_at)
   }
 
-  // One deadline is closed if any is waiting for the document, and otherwise none is.
-  claim (result is none) == (old @deadlines).any(d => d.document == document and d.filed_at is none)
+  // One deadline is closed if any that the filing belongs to is waiting, and otherwise none is.
+  claim (result is none) == any deadline in old @deadlines {
+    (old self).belongs_to(deadline, document, filed_at) and deadline.filed_at is none
+  }
+
   claim @closed_count() == (old self).closed_count() + if result is none { 1 } else { 0 }
 
   // No filing is lost, made up or used twice, and only one that has no place is left over.
@@ -164,14 +211,15 @@ pub fn Case.mark(edit self, document: Str, filed_at: Moment) -> Moment? {
 
   claim if result is some(left_over) { @has_no_room_for(document, left_over) }
 
-  // A timely filing meets its deadline, unless an earlier one for the document is still unmet.
+  // A timely filing meets its deadline, unless an earlier one that shares it is still unmet.
   claim every i in 0..@deadlines.size {
-    if has_its_turn(@zone, old @deadlines, i, document)
+    if (old self).has_its_turn(i, document, filed_at)
         and @zone.is_timely(filed_at, @deadlines[i].due) {
       @deadlines[i].is_met(@zone)
     }
   }
 
+  opening = @opening_for(document, filed_at) else return filed_at
   var unplaced = filed_at
   for at, edit deadline in @deadlines {
     invariant @zone.day_at(filed_at) <= @zone.day_at(unplaced)
@@ -182,11 +230,13 @@ pub fn Case.mark(edit self, document: Str, filed_at: Moment) -> Moment? {
 
     invariant in_filing_order(@zone, @deadlines)
     invariant every i in 0..at {
-      @deadlines[i].document != document or @deadlines[i].was_closed_by(@zone, unplaced)
+      @deadlines[i].document != document
+        or @deadlines[i].first_day() != opening
+        or @deadlines[i].was_closed_by(@zone, unplaced)
     }
 
     invariant every i in 0..@deadlines.size {
-      if has_its_turn(@zone, old @deadlines, i, document)
+      if (old self).has_its_turn(i, document, filed_at)
           and @zone.is_timely(filed_at, @deadlines[i].due) {
         if i < at {
           @deadlines[i].is_met(@zone)
@@ -196,7 +246,7 @@ pub fn Case.mark(edit self, document: Str, filed_at: Moment) -> Moment? {
       }
     }
 
-    if deadline.document != document { continue }
+    if deadline.document != document or deadline.first_day() != opening { continue }
     holder = deadline.filed_at else {
       deadline.filed_at = unplaced
       return none
@@ -223,6 +273,7 @@ pub spec fn Case.is_kept_by(self, later: Case) -> Bool {
     and every i, deadline in @deadlines {
       later.deadlines[i].document == deadline.document
         and later.deadlines[i].due == deadline.due
+        and later.deadlines[i].opens == deadline.opens
         and (not deadline.is_met(@zone) or later.deadlines[i].is_met(@zone))
     }
 }

@@ -1,7 +1,7 @@
 import ./samples { changing_zone, date, moment, new_york }
 
 fn case_owing(owed: [(Text, Text)]) -> Case {
-  Case(Frozen.of(new_york()), owed.map(((document, due)) => (copy document, date(due))))
+  Case(Frozen.of(new_york()), owed.map(((document, due)) => Deadline { document, due: date(due) }))
 }
 
 fn Case.file(edit self, document: Str, filed_at: Str) -> Moment? {
@@ -47,7 +47,7 @@ test "a filing that isn't owed is left over" {
 
 test "a timely filing keeps its place from an earlier late one, when a day ends twice" {
   st_johns = changing_zone(-150, "2010-11-07T02:31:00Z", -210)
-  var case = Case(Frozen.of(st_johns), [("Answer", date("2010-11-06"))])
+  var case = Case(Frozen.of(st_johns), [Deadline { document: "Answer", due: date("2010-11-06") }])
   expect case.file("Answer", "2010-11-07T03:00:00Z") is none
   expect case.file("Answer", "2010-11-07T02:30:30Z") == moment("2010-11-07T02:30:30Z")
   expect case.next_due() is none

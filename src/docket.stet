@@ -19,7 +19,7 @@ pub type Docket {
   claim every receipt: Receipt {
     @deadlines_closed_by(receipt) + @unmatched.count_of(receipt) == Int(@seen.has(receipt))
   }
-  // A receipt is unmatched only if earlier filings have closed all of its document's deadlines.
+  // A receipt is unmatched only if earlier filings have closed every deadline that it belongs to.
   claim every receipt in @unmatched {
     if @cases.get(receipt.case_number) is some(case) {
       case.has_no_room_for(receipt.document, receipt.filed_at)
@@ -43,11 +43,14 @@ spec fn Docket.deadlines_closed_by(self, receipt: Receipt) -> Int {
   case.uses_of(receipt.document, receipt.filed_at)
 }
 
-// The harm to rule out: a deadline is shown as unmet while a timely receipt for it is set aside.
+// The harm to rule out: a deadline is shown as unmet while a timely receipt that belongs to it is
+// set aside.
 pub proof fn no_timely_receipt_goes_to_waste(docket: Docket, receipt: Receipt, deadline: Deadline) {
-  require docket.unmatched.has(receipt), deadline.document == receipt.document
+  require docket.unmatched.has(receipt)
 
-  claim if docket.cases.get(receipt.case_number) is some(case) and case.deadlines.has(deadline) {
+  claim if docket.cases.get(receipt.case_number) is some(case)
+      and case.deadlines.has(deadline)
+      and case.belongs_to(deadline, receipt.document, receipt.filed_at) {
     deadline.is_met(case.zone) or not case.zone.is_timely(receipt.filed_at, deadline.due)
   }
 }

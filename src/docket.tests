@@ -33,7 +33,9 @@ fn Filing.receipt(self) -> Receipt {
 
 fn sample_docket() -> Docket {
   Docket(Map.of([CaseName.a, :b], case => {
-    rows = owed.filter(row => row.0 == case).map(row => (copy row.1.name, date(row.2)))
+    rows = owed
+      .filter(row => row.0 == case)
+      .map(row => Deadline { document: row.1.name, due: date(row.2) })
     (copy case.name, Case(Frozen.of(new_york()), rows))
   }))
 }

@@ -93,7 +93,9 @@ fn next_section(by_number: Map<Text, Case>, now: Moment) -> Text {
 fn unmatched_reason(by_number: Map<Text, Case>, receipt: Receipt) -> Text {
   case = by_number.get(receipt.case_number) else return "unknown case"
   is_owed = case.deadlines.any(deadline => deadline.document == receipt.document)
-  if is_owed { "already filed" } else { "no such deadline" }
+  if not is_owed { return "no such deadline" }
+  is_early = case.opening_for(receipt.document, receipt.filed_at) is none
+  if is_early { "too early" } else { "already filed" }
 }
 
 // A feed's own text goes in the last column, where one huge cell doesn't widen every row.

@@ -3,10 +3,10 @@ import ./samples { date, moment, new_york }
 // A case owes an answer on March 13, a brief on the 14th and a reply on the 20th. Each of `filed`
 // is a document and the March day on which it was filed, and `today` is a day in March too.
 fn next_shown(filed: [(Text, Int)], today: Int) -> Text {
-  owed: List<(Text, time.Date)> = [
-    ("Answer", date("2027-03-13")),
-    ("Brief", date("2027-03-14")),
-    ("Reply", date("2027-03-20")),
+  owed: List<Deadline> = [
+    Deadline { document: "Answer", due: date("2027-03-13") },
+    Deadline { document: "Brief", due: date("2027-03-14") },
+    Deadline { document: "Reply", due: date("2027-03-20") },
   ]
   var case = Case(Frozen.of(new_york()), owed)
   for (document, day) in filed { _ = case.mark(document, moment("2027-03-{day}T17:00:00Z")) }

@@ -12,12 +12,13 @@ const dialect = csv.Options {
 }
 
 pub unique type RowReader {
+  optional: [Str],  // The columns that the header may leave out.
   reader: csv.LineReader = csv.named_line_reader_with(dialect),
   pub readonly line: Int = 0,  // The number of the last line that was read.
   pub readonly has_header: Bool = false,
 }
 
-pub fn RowReader.new() -> RowReader { RowReader {} }
+pub fn RowReader.new(optional: [Str] = []) -> RowReader { RowReader { optional } }
 
 // Takes the next line, and returns its record, or none for the header or a blank line. Once there's
 // a header, reading can go on after a failure.
@@ -35,7 +36,7 @@ pub fn RowReader.read<T: csv.Csv + Owned>(edit self, line: [u8]) -> T? {
     }
     :row => {
       if @reader.row.all(cell => cell.is_blank()) { return none }
-      @reader.decode<T>(csv.RecordOptions { trim_cells: true }) catch e {
+      @reader.decode<T>(csv.RecordOptions { allow_missing: @optional, trim_cells: true }) catch e {
         fail @bad_line("{e.column}: {e.message}")
       }
     }
@@ -46,8 +47,9 @@ pub fn RowReader.read<T: csv.Csv + Owned>(edit self, line: [u8]) -> T? {
 fn RowReader.check_header(edit self, columns: [Text]) {
   for column in columns {
     count = @reader.names.count(name => name.trim() == column)
-    if count == 0 {
-      fail @bad_line("expected a header with the columns {columns.join(",")}")
+    if count == 0 and not @optional.has(column) {
+      needed = columns.filter(each => not @optional.has(each))
+      fail @bad_line("expected a header with the columns {needed.join(",")}")
     }
 
     if count > 1 {
@@ -61,8 +63,8 @@ fn RowReader.check_header(edit self, columns: [Text]) {
 pub fn RowReader.bad_line(self, message: Str) -> BadLine { BadLine { line: @line, message } }
 
 // Returns each record of a whole file with its line number, or fails at the first bad line.
-pub fn read_all<T: csv.Csv + Owned>(contents: [u8]) -> List<(Int, T)> {
-  var reader = RowReader(), records = List<(Int, T)>()
+pub fn read_all<T: csv.Csv + Owned>(contents: [u8], optional: [Str] = []) -> List<(Int, T)> {
+  var reader = RowReader(optional), records = List<(Int, T)>()
   for line in contents.split('\n') {
     if reader.read<T>(line) is some(record) { records.push((reader.line, record)) }
   }

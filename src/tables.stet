@@ -1,14 +1,14 @@
 // Reads the clerk's two files: the rule table of zones, and the docket.
 import csv
 import time { Date, Offset }
-import ./cases { Case }
+import ./cases { Case, Deadline }
 import ./rows { BadLine, Name }
 import ./zones { Zone }
 
 data ZoneRow { zone: Name, offset: Text, until: Moment? }
 ZoneRow is csv.Csv
 
-data DocketRow { case: Name, zone: Name, document: Name, due: Date }
+data DocketRow { case: Name, zone: Name, document: Name, due: Date, opens: Date? }
 DocketRow is csv.Csv
 
 // Reads an offset such as -05:00.
@@ -78,16 +78,22 @@ fn zones_of(table: [(Int, ZoneRow)]) -> Map<Text, Frozen<Zone>> {
   Map.of_pairs(by_name.map((name, zone) => (copy name, Frozen.of(zone))))
 }
 
-type Draft { zone_name: Text, zone: Frozen<Zone>, owed: List<(Text, Date)> = [] }
+type Draft { zone_name: Text, zone: Frozen<Zone>, owed: List<Deadline> = [] }
 
 // Returns the cases by number, in the order in which the docket first names them.
 pub fn parse_docket(contents: [u8], known_zones: Map<Text, Frozen<Zone>>) -> Map<Text, Case> {
-  cases_of(rows.read_all<DocketRow>(contents), known_zones)
+  cases_of(rows.read_all<DocketRow>(contents, optional: ["opens"]), known_zones)
 }
 
-// How many of the rows say that this case owes this document on this day.
-spec fn times_listed(docket: [(Int, DocketRow)], number: Str, document: Str, due: Date) -> Int {
-  docket.count(((_, row)) => row.case == number and row.document == document and row.due == due)
+// How many of the rows give this case this deadline, with nothing filed.
+spec fn times_listed(docket: [(Int, DocketRow)], number: Str, owed: Deadline) -> Int {
+  docket.count(((_, row)) => {
+    row.case == number
+      and row.document == owed.document
+      and row.due == owed.due
+      and row.opens == owed.opens
+      and owed.filed_at is none
+  })
 }
 
 fn cases_of(docket: [(Int, DocketRow)], known_zones: Map<Text, Frozen<Zone>>) -> Map<Text, Case> {
@@ -108,8 +114,8 @@ fn cases_of(docket: [(Int, DocketRow)], known_zones: Map<Text, Frozen<Zone>>) ->
 
   claim if succeeds {
     every number, case in result {
-      case.has_no_filings() and every owed: (Text, Date) {
-        case.times_owed(owed.0, owed.1) == times_listed(docket, number, owed.0, owed.1)
+      case.has_no_filings() and every owed: Deadline {
+        case.deadlines.count_of(owed) == times_listed(docket, number, owed)
       }
     }
   }
@@ -128,8 +134,8 @@ fn cases_of(docket: [(Int, DocketRow)], known_zones: Map<Text, Frozen<Zone>>) ->
     }
 
     invariant every number, draft in drafts {
-      every owed: (Text, Date) {
-        draft.owed.count_of(owed) == times_listed(docket[..at], number, owed.0, owed.1)
+      every owed: Deadline {
+        draft.owed.count_of(owed) == times_listed(docket[..at], number, owed)
       }
     }
 
@@ -144,7 +150,7 @@ fn cases_of(docket: [(Int, DocketRow)], known_zones: Map<Text, Frozen<Zone>>) ->
       fail BadLine { line, message: "case {row.case} is already in the zone {draft.zone_name}" }
     }
 
-    draft.owed.push((row.document, row.due))
+    draft.owed.push(Deadline { document: row.document, due: row.due, opens: row.opens })
   }
 
   Map.of_pairs(drafts.map((number, draft) => (copy number, Case(draft.zone, draft.owed))))

@@ -80,3 +80,17 @@ test "a table needs its header" {
   expect refusal(() => { _ = parse_zones("Guam,+10:00,") })
     == "1: expected a header with the columns zone,offset,until"
 }
+
+test "opens may be blank or spaced like any other column, but not repeated" {
+  zones = parse_zones(zone_table)
+  docket = " opens ,case,zone,document,due\n 2027-02-01 ,1,Guam,A,2027-03-01\n"
+    + " ,1,Guam,B,2027-03-01\n\"\",1,Guam,C,2027-03-01\n"
+  expect parse_docket(docket, zones)["1"].deadlines.map(deadline => deadline.opens)
+    == [date("2027-02-01"), none, none]
+  expect refusal(() => {
+    _ = parse_docket("case,zone,document,due,opens,opens", zones)
+  }) == "1: the header has more than one column called opens"
+
+  expect refusal(() => { _ = parse_docket("case,zone,document,opens", zones) })
+    == "1: expected a header with the columns case,zone,document,due"
+}
