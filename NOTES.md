@@ -49,6 +49,9 @@
   one due, and so on, even if it's late. The latest filings are the ones left over, and are
   unmatched as "already filed".
 - A filing from before every `opens` for its case and document is unmatched as "too early".
+- A docket is refused if a row's `opens` isn't a date, is after its own `due`, or is on or before
+  the `due` of a row for the same case and document that opens earlier. Of those two rows, the
+  message names the one that opens later, wherever it is in the file.
 - Two receipts are the same if their case, document and time (to the microsecond) are, whichever
   feeds they came from. The same document at another time is another filing.
 - Case numbers, documents, zones and the names of columns have to match exactly, apart from spaces

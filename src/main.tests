@@ -25,12 +25,16 @@ test "the README's example, with the feeds in either order" with scenarios {
   })
 }
 
-fn ledger_lines(night: Night) -> List<Text> {
+fn run_night(night: Night) -> CommandResult {
   write_file("zones.csv", model.zones_file())
   write_file("docket.csv", night.docket_file())
   write_file("first", night.feed_file(is_first: true))
   write_file("second", night.feed_file(is_first: false))
-  result = run_at(night.now_text(), "first second")
+  run_at(night.now_text(), "first second")
+}
+
+fn ledger_lines(night: Night) -> List<Text> {
+  result = run_night(night)
   expect result.exit_code == 0
   result.stdout.lines().map(line => line.words().list().join(" "))
 }
@@ -48,6 +52,19 @@ test "any docket's ledger is the model's, with the receipts in either order" (ni
 test "whenever deadlines open, a filing answers only one that it belongs to" (night: Night)
     with scenarios {
   with_samples(() => expect_ledger_is_the_models(night.without_impossible_rows()))
+}
+
+test "a docket is refused just if the model's is, and at the same line" (night: Night)
+    with scenarios {
+  with_samples(() => {
+    result = run_night(night)
+    if night.refused_line() is some(line) {
+      expect result.exit_code == 2 and result.stdout == ""
+      expect result.stderr.starts_with("ledger: docket.csv:{line}: ")
+    } else {
+      expect result.exit_code == 0
+    }
+  })
 }
 
 test "a deadline with no filing is missed from the court's midnight" with scenarios {
@@ -288,6 +305,38 @@ test "deadlines that open together take their filings in order, and pass none on
         2027-03-20T16:00:00Z  already filed  cv-1, Report
 
         """,
+    }
+  })
+}
+
+test "a deadline can't open after it's due" with scenarios {
+  with_samples(() => {
+    write_file("zones.csv", new_york_rules)
+    write_file("docket.csv", "case,zone,document,due,opens\ncv-1,NY,Answer,2027-01-20,2027-01-21\n")
+    write_file("a.csv", "case,document,filed_at\n")
+    expect run_at("2027-03-01T12:00:00Z", "a.csv") == CommandResult {
+      exit_code: 2,
+      stderr: "ledger: docket.csv:2: this opens on 2027-01-21, after it's due on 2027-01-20\n",
+    }
+  })
+}
+
+test "a deadline can't open on the day when an earlier one is due" with scenarios {
+  with_samples(() => {
+    write_file("zones.csv", new_york_rules)
+    write_file(
+      "docket.csv",
+      """
+        case,zone,document,due,opens
+        cv-1,NY,Report,2027-01-31,
+        cv-1,NY,Report,2027-02-28,2027-01-31
+
+        """,
+    )
+    write_file("a.csv", "case,document,filed_at\n")
+    expect run_at("2027-03-01T12:00:00Z", "a.csv") == CommandResult {
+      exit_code: 2,
+      stderr: "ledger: docket.csv:3: this has to open after 2027-01-31, when an earlier Report is due\n",
     }
   })
 }

@@ -61,6 +61,11 @@ fn Owed.is_impossible(self, docket: [Owed]) -> Bool {
   })
 }
 
+// The first line of the docket's file that gets it refused.
+pub fn Night.refused_line(self) -> Int? {
+  @docket.find_where(owed => owed.is_impossible(@docket)).map(at => at + 2)
+}
+
 pub fn Night.without_opens(self) -> Night {
   Night { ..self, docket: @docket.map(owed => Owed { ..owed, opens: none }) }
 }

@@ -96,12 +96,45 @@ spec fn times_listed(docket: [(Int, DocketRow)], number: Str, owed: Deadline) ->
   })
 }
 
+// The row opens by its due date, and after the due date of each one for its case and document that
+// opens earlier.
+spec fn DocketRow.opens_in_turn(self, docket: [(Int, DocketRow)]) -> Bool {
+  opens = @opens else return true
+  opens <= @due and every (_, other) in docket {
+    other.case != @case
+      or other.document != @document
+      or other.opens is some(theirs) and opens <= theirs
+      or other.due < opens
+  }
+}
+
+// `owed` has all of the case's deadlines. A row mustn't open while an earlier one can still be met,
+// or it would take that one's timely filings.
+fn check_opens(line: Int, row: DocketRow, owed: [Deadline]) {
+  opens = row.opens else return
+  if opens > row.due {
+    fail BadLine { line, message: "this opens on {opens}, after it's due on {row.due}" }
+  }
+
+  day = opens.day_number()
+  for other in owed {
+    if opens <= other.due and other.first_day() < day and other.document == row.document {
+      fail BadLine {
+        line,
+        message: "this has to open after {other.due}, when an earlier {row.document} is due",
+      }
+    }
+  }
+}
+
 fn cases_of(docket: [(Int, DocketRow)], known_zones: Map<Text, Frozen<Zone>>) -> Map<Text, Case> {
-  // A docket is refused just if the rule table doesn't cover a row, or a case is in two zones.
+  // A docket is refused just if the rule table doesn't cover a row, a case is in two zones, or a
+  // row opens out of turn.
   claim succeeds == every (_, row) in docket {
     known_zones.get(row.zone) is some(zone)
       and zone.covers(row.due)
       and every (_, other) in docket { other.case != row.case or other.zone == row.zone }
+      and row.opens_in_turn(docket)
   }
 
   // Each row is one deadline of its case, judged in the zone that it names, and there are no
@@ -152,6 +185,8 @@ fn cases_of(docket: [(Int, DocketRow)], known_zones: Map<Text, Frozen<Zone>>) ->
 
     draft.owed.push(Deadline { document: row.document, due: row.due, opens: row.opens })
   }
+
+  for (line, row) in docket { check_opens(line, row, drafts[row.case].owed) }
 
   Map.of_pairs(drafts.map((number, draft) => (copy number, Case(draft.zone, draft.owed))))
 }

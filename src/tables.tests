@@ -94,3 +94,20 @@ test "opens may be blank or spaced like any other column, but not repeated" {
   expect refusal(() => { _ = parse_docket("case,zone,document,opens", zones) })
     == "1: expected a header with the columns case,zone,document,due"
 }
+
+// Each row is `case,document,opens,due`.
+fn opens_refusal(lines: [Str]) -> Text {
+  docket = "zone,case,document,opens,due\n" + lines.map(line => "Guam,{line}\n").join("")
+  refusal(() => { _ = parse_docket(docket, parse_zones(zone_table)) })
+}
+
+test opens_refusal {
+  ["1,A,2027-02-29,2027-03-01"]                              => "2: opens: must be a date, such as 2026-01-02"
+  ["1,A,2027-03-01,2027-03-01"]                              => "accepted"
+  ["1,A,2027-03-02,2027-03-01"]                              => "2: this opens on 2027-03-02, after it's due on 2027-03-01"
+  ["1,A,,2027-01-31", "1,A,2027-02-01,2027-02-28"]           => "accepted"
+  ["1,A,2027-01-31,2027-02-28", "1,A,,2027-01-31"]           => "2: this has to open after 2027-01-31, when an earlier A is due"
+  ["1,A,,2027-03-31", "1,A,2027-02-01,2027-02-28"]           => "3: this has to open after 2027-03-31, when an earlier A is due"
+  ["1,A,2027-01-01,2027-01-31", "1,A,2027-01-01,2027-02-28"] => "accepted"
+  ["1,A,,2027-03-31", "1,B,2027-02-01,2027-02-28", "2,A,2027-02-01,2027-02-28"] => "accepted"
+}
