@@ -340,3 +340,80 @@ test "a deadline can't open on the day when an earlier one is due" with scenario
     }
   })
 }
+
+test "a deadline from before the rule table begins is refused" with scenarios {
+  with_samples(() => {
+    write_file(
+      "zones.csv",
+      """
+        zone,offset,from,until
+        NY,-05:00,2026-11-01T06:00:00Z,2027-03-14T07:00:00Z
+        NY,-04:00,2027-03-14T07:00:00Z,2027-11-07T06:00:00Z
+
+        """,
+    )
+    write_file(
+      "docket.csv",
+      """
+        case,zone,document,due
+        cv-1,NY,Reply,2026-11-02
+        cv-1,NY,Answer,2026-10-30
+
+        """,
+    )
+    write_file("a.csv", "case,document,filed_at\ncv-1,Answer,2026-10-31T04:30:00Z\n")
+    expect run_at("2026-11-03T12:00:00Z", "a.csv") == CommandResult {
+      exit_code: 2,
+      stderr: "ledger: docket.csv:3: the rule table begins too late for 2026-10-30 in NY\n",
+    }
+  })
+}
+
+test "a rule table may begin at the very start of the oldest due date" with scenarios {
+  with_samples(() => {
+    write_file(
+      "zones.csv",
+      """
+        zone,offset,from,until
+        NY,-04:00,2026-10-30T04:00:00Z,2026-11-01T06:00:00Z
+        NY,-05:00,2026-11-01T06:00:00Z,2027-03-14T07:00:00Z
+        NY,-04:00,,2027-11-07T06:00:00Z
+
+        """,
+    )
+    write_file(
+      "docket.csv",
+      """
+        case,zone,document,due
+        cv-1,NY,Reply,2026-11-02
+        cv-1,NY,Answer,2026-10-30
+
+        """,
+    )
+    write_file(
+      "a.csv",
+      """
+        case,document,filed_at
+        cv-1,Answer,2026-10-31T04:30:00Z
+        cv-1,Reply,2026-11-03T04:30:00Z
+
+        """,
+    )
+    expect run_at("2026-11-03T12:00:00Z", "a.csv") == CommandResult {
+      stdout: """
+        Ledger at 2026-11-03T12:00:00Z
+        Deadlines: 1 met, 1 missed, 0 pending. Receipts: 0 unmatched, 0 repeated.
+
+        Deadlines
+        CASE  DOCUMENT  DUE         STATUS  FILED
+        cv-1  Answer    2026-10-30  missed  2026-10-31T00:30:00-04:00
+        cv-1  Reply     2026-11-02  met     2026-11-02T23:30:00-05:00
+
+        Next deadlines
+        CASE  DOCUMENT  DUE         STATUS
+        cv-1  Answer    2026-10-30  missed
+
+        """,
+    }
+  })
+}
