@@ -1,6 +1,6 @@
 // These tests run the real main on a simulated machine.
 import server/scenarios { CommandResult, run_command, start_command, write_file }
-import ./model { Night }
+import ./model { Night, Time }
 
 const samples = embed "../sample/"
 const sample_ledger: [u8] = embed "../sample/ledger.txt"
@@ -25,8 +25,8 @@ test "the README's example, with the feeds in either order" with scenarios {
   })
 }
 
-fn run_night(night: Night) -> CommandResult {
-  write_file("zones.csv", model.zones_file())
+fn run_night(night: Night, zones_file: Str = model.zones_file()) -> CommandResult {
+  write_file("zones.csv", zones_file)
   write_file("docket.csv", night.docket_file())
   write_file("first", night.feed_file(is_first: true))
   write_file("second", night.feed_file(is_first: false))
@@ -63,6 +63,48 @@ test "a docket is refused just if the model's is, and at the same line" (night: 
       expect result.stderr.starts_with("ledger: docket.csv:{line}: ")
     } else {
       expect result.exit_code == 0
+    }
+  })
+}
+
+test "a docket is refused at its first date that's older than the rule table" (
+  drawn: Night,
+  start: Time,
+) with scenarios {
+  night = drawn.without_impossible_rows()
+  with_samples(() => {
+    result = run_night(night, model.late_zones_file(start))
+    if night.docket.find_where(owed => night.is_too_old(owed, start)) is some(at) {
+      expect result.exit_code == 2 and result.stdout == ""
+      expect result.stderr.starts_with(
+        "ledger: docket.csv:{at + 2}: the rule table begins too late"
+      )
+    } else {
+      expect result.exit_code == 0
+    }
+  })
+}
+
+// The rows that show a status, without their filing times.
+fn verdicts(ledger: Str) -> List<Text> {
+  ledger.lines()
+    .filter(line => line.starts_with("a ") or line.starts_with("b "))
+    .map(line => { line.words().list().first_items(4).join(" ") })
+}
+
+test "what the clocks did before the rule table changes no verdict on a due date that it accepts" (
+  drawn: Night,
+  start: Time,
+) with scenarios {
+  night = drawn.without_opens()
+  with_samples(() => {
+    // Each row is tried alone, so that one that's refused doesn't hide the others.
+    for owed in Set.of(night.docket) {
+      alone = Night { ..night, docket: [owed] }
+      result = run_night(alone, model.late_zones_file(start))
+      if result.exit_code != 2 {
+        expect verdicts(result.stdout) == verdicts(alone.ledger().join("\n"))
+      }
     }
   })
 }

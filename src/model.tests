@@ -102,6 +102,29 @@ pub fn zones_file() -> Text {
       .join("")
 }
 
+// A rule table that knows nothing from before `start`.
+pub fn late_zones_file(start: Time) -> Text {
+  var file = "zone,offset,from,until\n"
+  for court in Court.all {
+    from = start.seconds(court)
+    change = march_13 + court.change * 60
+    if from < change {
+      file.add("{court.name},{court.rows.0},{utc(from)},{utc(change)}\n")
+    }
+
+    file.add("{court.name},{court.rows.1},{utc(max(from, change))},\n")
+  }
+
+  file
+}
+
+// Whether either of the row's days begins before that table does, going by its first offset.
+pub fn Night.is_too_old(self, owed: Owed, start: Time) -> Bool {
+  from = start.seconds(@court(owed.case))
+  offset = @court(owed.case).offset(from)
+  [owed.due, owed.opens else owed.due].any(day => march_13 + day * 86_400 - offset * 60 < from)
+}
+
 pub fn Night.docket_file(self) -> Text {
   "case,zone,document,due,opens\n"
     + @docket
