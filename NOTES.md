@@ -6,10 +6,6 @@
   one. The second rule wins: a late filing closes its deadline as missed, and that stays the case's
   next deadline until the clerk amends the docket. So that it can't hide what's coming, the ledger
   shows the case's earliest pending deadline right below it.
-- **How far back does the rule table have to go?** A row doesn't say when it starts, so a zone's
-  first offset holds for all earlier times, and no date is refused as too early. The sample table
-  begins in winter, so it calls a New York filing at 00:30 on 2026-10-31 timely for the 30th. For
-  now, begin a zone's rows before its oldest deadline. The alternative is a column for the start.
 - **Should a feed that may have been cut short be reported?** An empty feed, and a last line with no
   line ending, count as whole. So a download that failed can leave deadlines missed with exit code
   0, and "Answer to Amended Complaint", cut short in the last column, can meet "Answer". The
@@ -52,6 +48,11 @@
 - A docket is refused if a row's `opens` isn't a date, is after its own `due`, or is on or before
   the `due` of a row for the same case and document that opens earlier. Of those two rows, the
   message names the one that opens later, wherever it is in the file.
+- On a zone's first row, `from` is when that offset began, and has to be before the row's `until`.
+  On a later row it has to be blank, or the `until` of the zone's previous row. Otherwise the rule
+  table is refused. A zone whose first row has no `from` has that offset for all earlier times.
+- A docket is refused if 00:00 on a `due` or `opens` date, at the zone's first offset, is before the
+  zone's `from`.
 - Two receipts are the same if their case, document and time (to the microsecond) are, whichever
   feeds they came from. The same document at another time is another filing.
 - Case numbers, documents, zones and the names of columns have to match exactly, apart from spaces
@@ -62,7 +63,8 @@
   same day keep the docket's order.
 - A due date is taken as written, and isn't moved for a weekend or a holiday.
 - A timestamp may have an offset in place of `Z`, but one with neither is a bad line.
-- A time that's after the end of a zone's rows is shown with the last offset.
+- A time that's before a zone's `from` is read with its first offset, and one that's after the end
+  of its rows with the last.
 - Columns may be in any order, and extra ones are ignored, whatever they're called. A header that
   names one of its own columns twice is refused.
 - A row can't be longer than 1 MiB. All of it has to be UTF-8 and on one line, even an extra column.

@@ -23,8 +23,8 @@ Each is CSV in UTF-8, with a header and then one record on each line. See [sampl
 
 | File | Columns | |
 |-|-|-|
-| Rule table | `zone,offset,until` | A zone's offsets from UTC, in order, each with the moment when it ends. Begin before the oldest deadline. Leave the last `until` blank if the clocks never change again. |
-| Docket | `case,zone,document,due`, and optionally `opens` | One row for each deadline. `opens` is the first day on which a filing counts for it. A date is refused unless the rule table reaches 01:00 the next day. |
+| Rule table | `zone,offset,until`, and optionally `from` | A zone's offsets from UTC, in order, each with the moment when it ends. On a zone's first row, `from` is when that offset began. Leave the last `until` blank if the clocks never change again. |
+| Docket | `case,zone,document,due`, and optionally `opens` | One row for each deadline. `opens` is the first day on which a filing counts for it. A date is refused unless the rule table reaches from its 00:00 to 01:00 the next day. |
 | Feed | `case,document,filed_at` | One row for each receipt, with a time such as `2027-03-15T03:59:59Z`. |
 
 | Exit code | Meaning |

@@ -18,7 +18,7 @@ type Interval = Duration where it > 0s, "has to be longer than 0s"
 
 // Matches filing receipts to a docket's deadlines, and prints the ledger.
 data Options {
-  zones: cli.File,      // the rule table, with the columns zone,offset,until
+  zones: cli.File,      // the rule table, with the columns zone,offset,until[,from]
   docket: cli.File,     // the deadlines, with the columns case,zone,document,due[,opens]
   now: Timestamp?,      // judge deadlines that have no filing at this time, not the present
   interval: Interval?,  // also print the ledger this often, such as 10m, while feeds are open

@@ -459,3 +459,14 @@ test "a rule table may begin at the very start of the oldest due date" with scen
     }
   })
 }
+
+test "the sample table refuses a deadline from before its winter time began" with scenarios {
+  with_samples(() => {
+    zone = each("America/New_York", "America/Los_Angeles")
+    write_file("docket.csv", "case,zone,document,due\n1,{zone},A,2026-11-02\n1,{zone},B,2026-11-01")
+    expect run_command("{tables_given} east.csv") == CommandResult {
+      exit_code: 2,
+      stderr: "ledger: docket.csv:3: the rule table begins too late for 2026-11-01 in {zone}\n",
+    }
+  })
+}

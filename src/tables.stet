@@ -5,7 +5,7 @@ import ./cases { Case, Deadline }
 import ./rows { BadLine, Name }
 import ./zones { Zone }
 
-data ZoneRow { zone: Name, offset: Text, until: Moment? }
+data ZoneRow { zone: Name, offset: Text, from: Moment?, until: Moment? }
 ZoneRow is csv.Csv
 
 data DocketRow { case: Name, zone: Name, document: Name, due: Date, opens: Date? }
@@ -21,7 +21,7 @@ fn parse_offset(text: Str) -> Offset? {
 }
 
 pub fn parse_zones(contents: [u8]) -> Map<Text, Frozen<Zone>> {
-  zones_of(rows.read_all<ZoneRow>(contents))
+  zones_of(rows.read_all<ZoneRow>(contents, optional: ["from"]))
 }
 
 spec fn ZoneRow.has_ended(self, moment: Moment) -> Bool { @until is some(end) and end <= moment }
@@ -50,6 +50,11 @@ spec fn follows_its_rows(name: Str, zone: Zone, table: [(Int, ZoneRow)], count: 
   }
 }
 
+// The zone starts at the `from` of the first of its rows.
+spec fn starts_with_its_rows(name: Str, zone: Zone, table: [(Int, ZoneRow)]) -> Bool {
+  table.find_where(((_, row)) => row.zone == name) is some(at) and zone.start == table[at].1.from
+}
+
 fn zones_of(table: [(Int, ZoneRow)]) -> Map<Text, Frozen<Zone>> {
   claim if succeeds {
     every (_, row) in table { result.has(row.zone) }
@@ -59,19 +64,35 @@ fn zones_of(table: [(Int, ZoneRow)]) -> Map<Text, Frozen<Zone>> {
     every name, zone in result { follows_its_rows(name, zone, table, table.size) }
   }
 
+  claim if succeeds {
+    every name, zone in result { starts_with_its_rows(name, zone, table) }
+  }
+
   var by_name = Map<Text, Zone>()
   for at, (line, row) in table {
     invariant every i in 0..at { by_name.has(table[i].1.zone) }
     invariant every name, zone in by_name { follows_its_rows(name, zone, table, at) }
+    invariant every name, zone in by_name { starts_with_its_rows(name, zone, table) }
 
     offset = parse_offset(row.offset)
       else fail BadLine { line, message: "offset: expected one such as -05:00" }
     if edit by_name.get(row.zone) is some(zone) {
+      if row.from is not none and row.from != zone.end {
+        fail BadLine {
+          line,
+          message: "from: has to be blank, or when the last row for {row.zone} ends",
+        }
+      }
+
       if not zone.extend(offset, row.until) {
         fail BadLine { line, message: "this has to end later than the last row for {row.zone}" }
       }
     } else {
-      by_name[row.zone] = Zone(offset, row.until)
+      if row.from is some(start) and row.until is some(end) and end <= start {
+        fail BadLine { line, message: "from: has to be before until" }
+      }
+
+      by_name[row.zone] = Zone(offset, row.until, row.from)
     }
   }
 
@@ -94,6 +115,12 @@ spec fn times_listed(docket: [(Int, DocketRow)], number: Str, owed: Deadline) ->
       and row.opens == owed.opens
       and owed.filed_at is none
   })
+}
+
+spec fn DocketRow.is_covered_by(self, zone: Zone) -> Bool {
+  zone.covers(@due)
+    and not zone.begins_too_late_for(@due)
+    and not (@opens is some(opens) and zone.begins_too_late_for(opens))
 }
 
 // The row opens by its due date, and after the due date of each one for its case and document that
@@ -132,7 +159,7 @@ fn cases_of(docket: [(Int, DocketRow)], known_zones: Map<Text, Frozen<Zone>>) ->
   // row opens out of turn.
   claim succeeds == every (_, row) in docket {
     known_zones.get(row.zone) is some(zone)
-      and zone.covers(row.due)
+      and row.is_covered_by(zone)
       and every (_, other) in docket { other.case != row.case or other.zone == row.zone }
       and row.opens_in_turn(docket)
   }
@@ -158,7 +185,7 @@ fn cases_of(docket: [(Int, DocketRow)], known_zones: Map<Text, Frozen<Zone>>) ->
     invariant every i in 0..at {
       drafts.get(docket[i].1.case) is some(draft)
         and draft.zone_name == docket[i].1.zone
-        and draft.zone.covers(docket[i].1.due)
+        and docket[i].1.is_covered_by(draft.zone)
     }
 
     invariant every number, draft in drafts {
@@ -176,6 +203,11 @@ fn cases_of(docket: [(Int, DocketRow)], known_zones: Map<Text, Frozen<Zone>>) ->
       else fail BadLine { line, message: "the rule table has no zone {row.zone}" }
     if not zone.covers(row.due) {
       fail BadLine { line, message: "the rule table for {row.zone} ends before {row.due} does" }
+    }
+
+    earliest = min(row.opens else row.due, row.due)
+    if zone.begins_too_late_for(earliest) {
+      fail BadLine { line, message: "the rule table begins too late for {earliest} in {row.zone}" }
     }
 
     edit draft = drafts.get_or_insert(row.case, Draft { zone_name: row.zone, zone })

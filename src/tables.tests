@@ -111,3 +111,34 @@ test opens_refusal {
   ["1,A,2027-01-01,2027-01-31", "1,A,2027-01-01,2027-02-28"] => "accepted"
   ["1,A,,2027-03-31", "1,B,2027-02-01,2027-02-28", "2,A,2027-02-01,2027-02-28"] => "accepted"
 }
+
+// Each row is `zone,from,until`, with the times as days of January 2027.
+fn from_refusal(lines: [(Str, Int?, Int?)]) -> Text {
+  var table = "zone,offset,from,until\n"
+  for (zone, from, until) in lines {
+    cells = [from, until].map(cell => cell.map(day => "2027-01-{day}T00:00:00Z") else "")
+    table.add("{zone},+00:00,{cells.join(",")}\n")
+  }
+
+  refusal(() => { _ = parse_zones(table) })
+}
+
+test from_refusal {
+  [("A", 10, none)]                => "accepted"
+  [("A", 10, 10)]                  => "2: from: has to be before until"
+  [("A", 11, 10)]                  => "2: from: has to be before until"
+  [("A", 10, 12), ("B", 13, 14), ("A", 12, 15), ("A", none, none)] => "accepted"
+  [("A", 10, 12), ("A", 11, 15)]   => "3: from: has to be blank, or when the last row for A ends"
+  [("A", none, 12), ("A", 13, 15)] => "3: from: has to be blank, or when the last row for A ends"
+  [("A", 10, none), ("A", 12, 15)] => "3: from: has to be blank, or when the last row for A ends"
+  [("A", 10, 12), ("A", 12, 12)]   => "3: this has to end later than the last row for A"
+}
+
+test "a from has to be a time, and only a first row's starts its zone" {
+  expect refusal(() => {
+    _ = parse_zones("zone,offset,from,until\nA,+00:00,2027-01-10,")
+  }) == "2: from: must be a date and time, such as 2026-01-02T03:04:05Z"
+
+  table = "zone,offset,from,until\nA,+00:00,,2027-01-10T00:00:00Z\nA,+01:00,2027-01-10T00:00:00Z,"
+  expect parse_zones(table)["A"].start is none
+}

@@ -6,27 +6,38 @@ const micros_per_day = 86_400_000_000
 
 type Change { at: Moment, offset: Offset }
 
-// `end` is when the rule table stops describing the zone, or none if its last offset is for good.
-pub type Zone { first: Offset, changes: List<Change> = [], pub readonly end: Moment? }
+// `start` is when the rule table starts describing the zone, or none if it doesn't say. `end` is
+// when it stops, or none if its last offset is for good.
+pub type Zone {
+  pub readonly start: Moment?,
+  first: Offset,
+  changes: List<Change> = [],
+  pub readonly end: Moment?,
+}
   claim every i in 0..@changes.size {
     every j in i + 1..@changes.size { @changes[i].at < @changes[j].at }
   }
   claim if @end is some(end) {
     every change in @changes { change.at < end }
   }
+  claim if @start is some(start) {
+    not (@end is some(end) and end <= start) and every change in @changes { start < change.at }
+  }
 
-pub fn Zone.new(offset: Offset, until: Moment?) -> Zone {
-  claim result.end == until
+pub fn Zone.new(offset: Offset, until: Moment?, from: Moment? = none) -> Zone {
+  proved require not (from is some(start) and until is some(end) and end <= start)
+
+  claim result.start == from and result.end == until
   claim every moment: Moment { result.offset_at(moment) == offset }
 
-  Zone { first: offset, end: until }
+  Zone { start: from, first: offset, end: until }
 }
 
 // Adds the offset that takes over when the last one ends. Returns false, and changes nothing, if
 // the last one never ends or `until` isn't after its end.
 pub fn Zone.extend(edit self, offset: Offset, until: Moment?) -> Bool {
   claim result == (old @end is some(start) and not (until is some(end) and end <= start))
-  claim if result { @end == until } else { self == old self }
+  claim if result { @start == old @start and @end == until } else { self == old self }
 
   // The new offset holds from the very moment when the last one ends, and no earlier time changes.
   claim if result and old @end is some(start) {
@@ -83,6 +94,15 @@ pub proof fn midnight_decides(zone: Zone, filed_at: Moment, due: Date, next_day:
   }
 
   claim if zone.clock_since(next_day, filed_at) == 0 { not zone.is_timely(filed_at, due) }
+}
+
+// Whether 00:00 on `date`, at the first offset, is before the rule table starts. If so, the clocks
+// may have been set differently on that day.
+pub fn Zone.begins_too_late_for(self, date: Date) -> Bool {
+  claim result == (@start is some(start) and @clock_since(date, start) > 0)
+
+  start = @start else return false
+  date.start_of_day().micros() - @first * micros_per_minute < start.micros()
 }
 
 // Whether the rule table reaches an hour past midnight on `due`. If not, a change of clocks that it

@@ -63,3 +63,10 @@ test "offsets have to come in order" {
   expect zone.extend(60, none)
   expect not zone.extend(120, none)
 }
+
+test "a zone begins in time for the days that start when it does, or later" {
+  midnight = moment("2026-10-30T04:00:00Z")
+  expect not Zone(-240, none, from: midnight).begins_too_late_for(date("2026-10-30"))
+  expect Zone(-240, none, from: midnight + 1us).begins_too_late_for(date("2026-10-30"))
+  expect not Zone(-240, none).begins_too_late_for(date("0000-01-01"))
+}
