@@ -470,3 +470,54 @@ test "the sample table refuses a deadline from before its winter time began" wit
     }
   })
 }
+
+test "a feed that's empty, or may end in half a name, is listed" with scenarios {
+  with_samples(() => {
+    write_file("zones.csv", new_york_rules)
+    write_file(
+      "docket.csv",
+      """
+        case,zone,document,due
+        cv-1,NY,Notice,2027-03-01
+        cv-1,NY,Reply,2027-03-02
+        cv-1,NY,Answer,2027-03-03
+        """,
+    )
+    write_file(
+      "cut.csv",
+      """
+        filed_at,case,document
+        2027-03-01T15:00:00Z,cv-1,Notice
+        2027-03-02T16:00:00Z,cv-1,Answer
+        """,
+    )
+    write_file("empty.csv", "")
+    write_file("quiet.csv", "filed_at,case,document")
+    write_file("whole.csv", "case,document,filed_at\ncv-1,Reply,2027-03-02T15:00:00Z")
+    expect run_at("2027-03-03T12:00:00Z", "cut.csv empty.csv quiet.csv whole.csv")
+      == CommandResult {
+        exit_code: 1,
+        stderr: "ledger: some input couldn't be read, so receipts may be missing\n",
+        stdout: """
+          Ledger at 2027-03-03T12:00:00Z
+          Deadlines: 2 met, 0 missed, 1 pending. Receipts: 0 unmatched, 0 repeated.
+
+          Deadlines
+          CASE  DOCUMENT  DUE         STATUS   FILED
+          cv-1  Notice    2027-03-01  met      2027-03-01T10:00:00-05:00
+          cv-1  Reply     2027-03-02  met      2027-03-02T10:00:00-05:00
+          cv-1  Answer    2027-03-03  pending
+
+          Next deadlines
+          CASE  DOCUMENT  DUE         STATUS
+          cv-1  Answer    2027-03-03  pending
+
+          Input that couldn't be read
+          WHERE      PROBLEM
+          cut.csv:3  the line has no ending, so it may have been cut short
+          empty.csv  the feed is empty
+
+          """,
+      }
+  })
+}
