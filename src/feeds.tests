@@ -1,5 +1,6 @@
 import system { FakeDisk }
 import ./docket { Docket, SharedDocket }
+import ./samples { moment }
 
 fn disk_with(files: [(Str, [u8])]) -> FakeDisk {
   var disk = FakeDisk.new()
@@ -105,4 +106,65 @@ test "extra columns may share a name, but a feed with two filing times is skippe
   ])
   expect numbers == ["1"]
   expect problems.map(problem => "{problem.feed}{problem.line else 0}") == ["b1"]
+}
+
+// Reads one feed against an empty docket, and returns all its receipts and problems.
+fn read_feed(contents: [u8]) -> (List<Receipt>, List<Problem>) {
+  with Fs, Disk, FileInfo, FileControl = disk_with([("a", contents)]) {
+    with SharedDocket = Docket(Map()), Problems = ProblemList() {
+      ingest_feed("a")
+      (docket.snapshot().unmatched, Problems.all())
+    }
+  }
+}
+
+// Each cell begins with something shorter that could pass for a whole one.
+table Column | cell: Str {
+  case       | "cv-12"
+  document   | "Answer to Amended Complaint"
+  filed_at   | "2027-03-14T12:00:00.25+05:30"
+  note       | "by hand"
+}
+
+// A feed with one receipt. `last` is moved to the end of the columns.
+data Download { last: Column, is_quoted: Bool, is_spaced: Bool, has_crlf: Bool }
+
+fn Download.line(self, cell_for: fn(Column) -> Text) -> Text {
+  columns = Column.all.filter(column => column != @last) + [@last]
+  cells =
+    columns.map(column => if @is_quoted { "\"{cell_for(column)}\"" } else { cell_for(column) })
+  cells.join(if @is_spaced { " , " } else { "," }) + if @has_crlf { "\r\n" } else { "\n" }
+}
+
+test "wherever a row is cut, it gives its own receipt or is listed" (download: Download) {
+  heading = download.line(column => copy column.name)
+  row = download.line(column => copy column.cell)
+  written = Receipt {
+    case_number: Column.case.cell,
+    document: Column.document.cell,
+    filed_at: moment(Column.filed_at.cell),
+  }
+
+  expect read_feed(heading + row) == ([written], [])
+  for size in 1..row.size {
+    (receipts, problems) = read_feed(heading + row[..size])
+    if problems.is_empty() {
+      expect receipts == [written]
+    } else {
+      expect receipts == [] and problems.map(problem => problem.line) == [2]
+    }
+  }
+}
+
+table Blank | characters: Str {
+  space     | " "
+  tab       | "\t"
+  lf        | "\n"
+  crlf      | "\r\n"
+}
+
+test "a feed is empty just if it ends before its header" (blanks: List<Blank>, has_mark: Bool) {
+  start = (if has_mark { "\u{feff}" } else { "" }) + blanks.map(each => each.characters).join("")
+  expect read_feed(start) == ([], [Problem { feed: "a", line: none, message: "the feed is empty" }])
+  expect read_feed("{start}filed_at,case,document") == ([], [])
 }
