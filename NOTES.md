@@ -1,15 +1,15 @@
 # Notes
 
 ## Open questions about the spec
+- **Should a last line with no ending be reported if its time ends in an offset of whole hours?**
+  `+05:30`, cut short to `+05`, is still a time, so the filing is read as half an hour later, with
+  exit code 0. It isn't reported, since a feed whose last column is `filed_at` needs no last line
+  ending. Times that end in `Z`, or in an offset such as `-05:00`, can't be changed by a cut.
 - **Does a late filing move its case on?** The spec says that each receipt moves its case on, but
   also that the next deadline is always the earliest *unmet* one, and only a timely filing meets
   one. The second rule wins: a late filing closes its deadline as missed, and that stays the case's
   next deadline until the clerk amends the docket. So that it can't hide what's coming, the ledger
   shows the case's earliest pending deadline right below it.
-- **Should a feed that may have been cut short be reported?** An empty feed, and a last line with no
-  line ending, count as whole. So a download that failed can leave deadlines missed with exit code
-  0, and "Answer to Amended Complaint", cut short in the last column, can meet "Answer". The
-  alternative is to report both, which would also refuse some good files.
 - **Should stopping a run print its ledger?** Ctrl-C or a kill prints nothing, and what was read
   from a pipe can't be read again. For now, use `--every`, though its ledgers look just like the
   last one.
@@ -71,6 +71,9 @@
 - A pipe's feed ends once no writer has it open, and isn't opened again.
 - A pipe that's given twice, by any names, is read once. A file is read each time, and its receipts
   count as repeats.
-- A feed that has rows but no header is reported and skipped.
+- A feed that has rows but no header is reported and skipped. One that ends with nothing but blank
+  lines, or none, is reported as empty. A header alone is a whole feed.
+- If a feed's last column is `case` or `document`, a last row with no line ending marks nothing, and
+  is reported. A CR alone isn't a line ending. No other file needs a last line ending.
 - The ledger gives a matched filing's time on the court's clock, and an unmatched one's in UTC. It
   leaves out a section that has no rows.

@@ -25,12 +25,12 @@ Each is CSV in UTF-8, with a header and then one record on each line. See [sampl
 |-|-|-|
 | Rule table | `zone,offset,until`, and optionally `from` | A zone's offsets from UTC, in order, each with the moment when it ends. On a zone's first row, `from` is when that offset began. Leave the last `until` blank if the clocks never change again. |
 | Docket | `case,zone,document,due`, and optionally `opens` | One row for each deadline. `opens` is the first day on which a filing counts for it. A date is refused unless the rule table reaches from its 00:00 to 01:00 the next day. |
-| Feed | `case,document,filed_at` | One row for each receipt, with a time such as `2027-03-15T03:59:59Z`. |
+| Feed | `case,document,filed_at` | One row for each receipt, with a time such as `2027-03-15T03:59:59Z`. If the last column is `case` or `document`, the last row needs its line ending. |
 
 | Exit code | Meaning |
 |-|-|
 | 0 | The ledger is complete, whether or not deadlines were missed. |
-| 1 | A feed, or a line of one, couldn't be read. The ledger lists it, and has all the rest. |
+| 1 | A feed, or a line of one, couldn't be read, or a feed is empty or may have been cut short. The ledger lists it, and has all the rest. |
 | 2 | The command line, the rule table or the docket is wrong, and there's no ledger. |
 | 3 | The ledger couldn't be written. |
 

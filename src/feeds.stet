@@ -22,11 +22,17 @@ fn ProblemList.all(self) -> List<Problem> { @problems }
 
 pub locked port Problems = ProblemList { add, all }
 
-// A bad line or a failed feed is noted, and doesn't cost any other receipt its place in the ledger.
-fn ingest_feed(path: Path) {
-  feed = path.display()
+const cut_short = "the line has no ending, so it may have been cut short"
+
+// Any part of a name could pass for a whole one.
+fn can_hide_a_cut(last_column: Str) -> Bool { last_column is "case" | "document" }
+
+// Passes on the feed's receipts, and notes its bad lines. Fails if it can't read any further.
+fn ingest_lines(feed: Str, take input: io.Reader) {
   var reader = RowReader()
-  io.reader(path).each_line(line => {
+  loop {
+    start = input.position()
+    line = input.read_line() else break
     row = reader.read<ReceiptRow>(line) catch e {
       if not reader.has_header { fail e }
       Problems.add(Problem { feed, line: e.line, message: e.message })
@@ -34,11 +40,26 @@ fn ingest_feed(path: Path) {
     }
 
     if row is some(ReceiptRow { case, document, filed_at }) {
-      docket.ingest(Receipt { case_number: case, document, filed_at })
+      has_ending = input.position() - start > line.size
+      if not has_ending and can_hide_a_cut(reader.last_column()) {
+        Problems.add(Problem { feed, line: reader.line, message: cut_short })
+      } else {
+        docket.ingest(Receipt { case_number: case, document, filed_at })
+      }
     }
 
     _ = tasks.yield_now()  // A long feed mustn't hold up the other tasks on its core.
-  }) catch e {
+  }
+
+  if not reader.has_header {
+    Problems.add(Problem { feed, line: none, message: "the feed is empty" })
+  }
+}
+
+// A bad line or a failed feed is noted, and doesn't cost any other receipt its place in the ledger.
+fn ingest_feed(path: Path) {
+  feed = path.display()
+  ingest_lines(feed, io.reader(path)) catch e {
     Problems.add(match e {
       BadLine(bad) => Problem {
         feed,

@@ -27,9 +27,9 @@ test "every feed is read, and a receipt in two of them counts once" {
     ("a", "{header}1,Answer,2027-03-14T12:00:00Z\n2,Answer,2027-03-14T12:00:00Z\n"),
     (
       "b",
-      "filed_at,document,case\r\n2027-03-14T08:00:00-04:00, Answer,2\r\n2027-03-14T12:00:00Z,Answer,3",
+      "filed_at,document,case\r\n2027-03-14T08:00:00-04:00, Answer,2\r\n2027-03-14T12:00:00Z,Answer,3\r\n",
     ),
-    ("c", ""),
+    ("c", header),
   ])
   expect numbers == ["1", "2", "3"]
   expect problems == []
@@ -80,8 +80,8 @@ test "receipts differ by a microsecond or a capital letter, but not by less or b
 test "a receipt with a blank case or document is a bad line" {
   (numbers, problems) = read_feeds([
     ("a", "{header} ,Answer,2027-03-14T12:00:00Z\n1,,2027-03-14T12:00:00Z\n"),
-    ("b", ""),
-    ("c", ""),
+    ("b", header),
+    ("c", header),
   ])
   expect numbers == []
   expect problems.map(each => copy each.message)
@@ -102,7 +102,7 @@ test "extra columns may share a name, but a feed with two filing times is skippe
   (numbers, problems) = read_feeds([
     ("a", "case,document,filed_at,attorney,attorney\n1,Answer,2027-03-14T12:00:00Z,Ng,Roy\n"),
     ("b", "case,document,filed_at,filed_at\n2,Answer,2027-03-14T12:00:00Z,2027-03-15T12:00:00Z\n"),
-    ("c", ""),
+    ("c", header),
   ])
   expect numbers == ["1"]
   expect problems.map(problem => "{problem.feed}{problem.line else 0}") == ["b1"]
@@ -148,7 +148,11 @@ test "wherever a row is cut, it gives its own receipt or is listed" (download: D
   expect read_feed(heading + row) == ([written], [])
   for size in 1..row.size {
     (receipts, problems) = read_feed(heading + row[..size])
-    if problems.is_empty() {
+    if download.last == :filed_at and not download.is_quoted and row[..size].ends_with("+05") {
+      // This is a whole time too, and such a feed needs no last line ending (see NOTES.md).
+      expect receipts == [Receipt { ..written, filed_at: written.filed_at + 30m }]
+      expect problems == []
+    } else if problems.is_empty() {
       expect receipts == [written]
     } else {
       expect receipts == [] and problems.map(problem => problem.line) == [2]
@@ -167,4 +171,20 @@ test "a feed is empty just if it ends before its header" (blanks: List<Blank>, h
   start = (if has_mark { "\u{feff}" } else { "" }) + blanks.map(each => each.characters).join("")
   expect read_feed(start) == ([], [Problem { feed: "a", line: none, message: "the feed is empty" }])
   expect read_feed("{start}filed_at,case,document") == ([], [])
+}
+
+// The number of receipts, and then the problems.
+fn outcome(contents: Str) -> Text {
+  (receipts, problems) = read_feed(contents)
+  "{receipts.size}" + problems.map(each => "; {each.line else 0}: {each.message}").join("")
+}
+
+test outcome {
+  "filed_at,document,case\r\n2027-03-14T12:00:00Z,Answer,3"           => "0; 2: {cut_short}"
+  "filed_at,document,case\r\n2027-03-14T12:00:00Z,Answer,3\r"         => "0; 2: {cut_short}"
+  "filed_at,case, \"document\" \n\n2027-03-14T12:00:00Z,3,\"Answer\"" => "0; 3: {cut_short}"
+  "filed_at,case,document\n2027-03-14T12:00:00Z,3,"                   => "0; 2: document: can't be blank"
+  "filed_at,case,document\n2027-03-14T12:00:00Z,3,Answer\n "          => "1"
+  "filed_at,case,document,note\n2027-03-14T12:00:00Z,3,Answer,by"     => "1"
+  "case,document,filed_at\n3,Answer,2027-03-14T12:00:00Z"             => "1"
 }

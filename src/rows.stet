@@ -60,6 +60,12 @@ fn RowReader.check_header(edit self, columns: [Text]) {
   @has_header = true
 }
 
+pub fn RowReader.last_column(self) -> Str {
+  require @has_header
+
+  @reader.names[@reader.names.size - 1].trim()
+}
+
 pub fn RowReader.bad_line(self, message: Str) -> BadLine { BadLine { line: @line, message } }
 
 // Returns each record of a whole file with its line number, or fails at the first bad line.
