@@ -5,10 +5,11 @@ import ./zones { Zone }
 // A filing closes a deadline. It also meets the deadline if it's timely.
 pub data Deadline { document: Text, due: Date, opens: Date? = none, filed_at: Moment? = none }
 
-// The first day on which a filing counts, in days since 1970. With no `opens`, it's earlier than
-// any date.
+const before_any_date = Int.min_value()
+
+// The first day on which a filing counts, in days since 1970.
 pub fn Deadline.first_day(self) -> Int {
-  if @opens is some(date) { date.day_number() } else { Int.min_value() }
+  if @opens is some(date) { date.day_number() } else { before_any_date }
 }
 
 pub fn Deadline.is_met(self, zone: Zone) -> Bool {
@@ -36,7 +37,9 @@ pub type Case {
   pub readonly zone: Frozen<Zone>,
   pub readonly deadlines: List<Deadline>,
   pub readonly next: Size = 0,  // A position in `deadlines`, or its size once all are met.
+  has_opens: Bool,  // If not, a filing needn't search for the deadlines that opened last.
 }
+  claim @has_opens == @deadlines.any(deadline => deadline.opens is not none)
   claim @next <= @deadlines.size
   claim every i in 0..@deadlines.size {
     every j in i..@deadlines.size {
@@ -52,7 +55,7 @@ pub type Case {
   }
 
 // The deadline is for the document, and is open on the filing's date by the court's clock.
-pub spec fn Deadline.is_open_to(self, zone: Zone, document: Str, filed_at: Moment) -> Bool {
+pub fn Deadline.is_open_to(self, zone: Zone, document: Str, filed_at: Moment) -> Bool {
   @document == document and @first_day() <= zone.day_at(filed_at)
 }
 
@@ -100,23 +103,25 @@ pub fn Case.new(take zone: Frozen<Zone>, owed: [Deadline]) -> Case {
   claim result.has_no_filings()
   claim result.next == 0
 
-  Case { zone, deadlines: owed.sorted_by(deadline => deadline.due.day_number()) }
+  deadlines = owed.sorted_by(deadline => deadline.due.day_number())
+  has_opens = deadlines.any(deadline => deadline.opens is not none)
+  Case { zone, deadlines, has_opens }
 }
 
-// The first day of the deadlines that a filing belongs to, or none if no deadline is open to it.
-pub fn Case.opening_for(self, document: Str, filed_at: Moment) -> Int? {
-  claim (result is none) == @deadlines.all(each => not each.is_open_to(@zone, document, filed_at))
+// The first day of the deadlines that a filing belongs to, if there are any.
+fn Case.opening_for(self, document: Str, filed_at: Moment) -> Int {
   claim every deadline in @deadlines {
     @belongs_to(deadline, document, filed_at)
-      == (deadline.document == document and result == deadline.first_day())
+      == (deadline.document == document and deadline.first_day() == result)
   }
 
+  var latest = before_any_date
+  if not @has_opens { return latest }
   day = @zone.day_at(filed_at)
-  var latest: Int? = none
   for deadline in @deadlines {
-    first_day = deadline.first_day()
-    if latest is some(found) and first_day <= found { continue }
-    if first_day <= day and deadline.document == document { latest = first_day }
+    if deadline.document == document and latest < deadline.first_day() <= day {
+      latest = deadline.first_day()
+    }
   }
 
   latest
@@ -219,7 +224,7 @@ pub fn Case.mark(edit self, document: Str, filed_at: Moment) -> Moment? {
     }
   }
 
-  opening = @opening_for(document, filed_at) else return filed_at
+  opening = @opening_for(document, filed_at)
   var unplaced = filed_at
   for at, edit deadline in @deadlines {
     invariant @zone.day_at(filed_at) <= @zone.day_at(unplaced)

@@ -94,8 +94,10 @@ fn unmatched_reason(by_number: Map<Text, Case>, receipt: Receipt) -> Text {
   case = by_number.get(receipt.case_number) else return "unknown case"
   is_owed = case.deadlines.any(deadline => deadline.document == receipt.document)
   if not is_owed { return "no such deadline" }
-  is_early = case.opening_for(receipt.document, receipt.filed_at) is none
-  if is_early { "too early" } else { "already filed" }
+  is_open = case.deadlines.any(
+    deadline => deadline.is_open_to(case.zone, receipt.document, receipt.filed_at)
+  )
+  if is_open { "already filed" } else { "too early" }
 }
 
 // A feed's own text goes in the last column, where one huge cell doesn't widen every row.
