@@ -82,7 +82,21 @@ proof fn next_filing_is_no_later(a: Docket, b: Docket, number: Text, at: Int) {
   document = ours.deadlines[at].document
   if ours.deadlines[at].filed_at is some(filed_at) {
     receipt = Receipt { case_number: number, document, filed_at }
+    prove ours.belongs_to(ours.deadlines[at], document, filed_at)
+    prove theirs.belongs_to(theirs.deadlines[at], document, filed_at)
     prove a.deadlines_closed_by(receipt) == 1
+    prove every i in 0..at {
+      ours.deadlines[i].document != document or ours.deadlines[i].filed_at != filed_at
+    }
+
+    prove every i in at..theirs.deadlines.size {
+      if theirs.deadlines[i].document == document and theirs.deadlines[i].filed_at == filed_at {
+        theirs.deadlines[i].first_day() == theirs.deadlines[at].first_day()
+          and theirs.deadlines[at].was_closed_by(theirs.zone, filed_at)
+      }
+    }
+
+    prove if b.unmatched.has(receipt) { theirs.deadlines[at].was_closed_by(theirs.zone, filed_at) }
     prove b.unmatched.has(receipt) or b.deadlines_closed_by(receipt) == 1
   }
 }

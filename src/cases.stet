@@ -118,7 +118,16 @@ fn Case.opening_for(self, document: Str, filed_at: Moment) -> Int {
   var latest = before_any_date
   if not @has_opens { return latest }
   day = @zone.day_at(filed_at)
-  for deadline in @deadlines {
+  for at, deadline in @deadlines {
+    invariant before_any_date <= latest <= day
+    invariant every i in 0..at {
+      not @deadlines[i].is_open_to(@zone, document, filed_at) or @deadlines[i].first_day() <= latest
+    }
+
+    invariant latest == before_any_date or any i in 0..at {
+      @deadlines[i].document == document and @deadlines[i].first_day() == latest
+    }
+
     if deadline.document == document and latest < deadline.first_day() <= day {
       latest = deadline.first_day()
     }
@@ -215,6 +224,11 @@ pub fn Case.mark(edit self, document: Str, filed_at: Moment) -> Moment? {
   }
 
   claim if result is some(left_over) { @has_no_room_for(document, left_over) }
+  claim every other: Text {
+    every moment: Moment {
+      not (old self).has_no_room_for(other, moment) or @has_no_room_for(other, moment)
+    }
+  }
 
   // A timely filing meets its deadline, unless an earlier one that shares it is still unmet.
   claim every i in 0..@deadlines.size {
@@ -231,6 +245,18 @@ pub fn Case.mark(edit self, document: Str, filed_at: Moment) -> Moment? {
     invariant every i in at..@deadlines.size { @deadlines[i] == (old @deadlines)[i] }
     invariant every i in 0..at {
       is_fair_change(@zone, (old @deadlines)[i], @deadlines[i], document, filed_at)
+    }
+
+    // A filing that's pushed on belongs to the same deadlines as the one that took its place.
+    invariant every each in old @deadlines {
+      (old self).belongs_to(each, document, unplaced)
+        == (each.document == document and each.first_day() == opening)
+    }
+
+    invariant every i in 0..@deadlines.size {
+      if @deadlines[i].filed_at is some(moment) {
+        (old self).belongs_to((old @deadlines)[i], @deadlines[i].document, moment)
+      }
     }
 
     invariant in_filing_order(@zone, @deadlines)

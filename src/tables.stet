@@ -138,6 +138,17 @@ spec fn DocketRow.opens_in_turn(self, docket: [(Int, DocketRow)]) -> Bool {
 // `owed` has all of the case's deadlines. A row mustn't open while an earlier one can still be met,
 // or it would take that one's timely filings.
 fn check_opens(line: Int, row: DocketRow, owed: [Deadline]) {
+  claim succeeds
+    == if row.opens is some(date) {
+      date <= row.due and every other in owed {
+        other.document != row.document
+          or other.opens is some(theirs) and date <= theirs
+          or other.due < date
+      }
+    } else {
+      true
+    }
+
   opens = row.opens else return
   if opens > row.due {
     fail BadLine { line, message: "this opens on {opens}, after it's due on {row.due}" }
@@ -218,7 +229,19 @@ fn cases_of(docket: [(Int, DocketRow)], known_zones: Map<Text, Frozen<Zone>>) ->
     draft.owed.push(Deadline { document: row.document, due: row.due, opens: row.opens })
   }
 
-  for (line, row) in docket { check_opens(line, row, drafts[row.case].owed) }
+  prove every (_, row) in docket {
+    drafts[row.case].owed.has(Deadline { document: row.document, due: row.due, opens: row.opens })
+  }
+
+  prove every number, draft in drafts {
+    every owed in draft.owed { times_listed(docket, number, owed) > 0 }
+  }
+
+  for at, (line, row) in docket {
+    invariant every i in 0..at { docket[i].1.opens_in_turn(docket) }
+
+    check_opens(line, row, drafts[row.case].owed)
+  }
 
   Map.of_pairs(drafts.map((number, draft) => (copy number, Case(draft.zone, draft.owed))))
 }
