@@ -5,6 +5,9 @@
   `+05:30`, cut short to `+05`, is still a time, so the filing is read as half an hour later, with
   exit code 0. It isn't reported, since a feed whose last column is `filed_at` needs no last line
   ending. Times that end in `Z`, or in an offset such as `-05:00`, can't be changed by a cut.
+- **Should a zone's `from` have to be an hour before an `opens` date?** It needn't be now. If the
+  clocks went back at `from`, from 01:00 to 00:00 as Havana's do, a filing at the first 00:30 is read
+  as the day before. For a deadline that opens on that very day, it's listed as "too early".
 - **Does a late filing move its case on?** The spec says that each receipt moves its case on, but
   also that the next deadline is always the earliest *unmet* one, and only a timely filing meets
   one. The second rule wins: a late filing closes its deadline as missed, and that stays the case's

@@ -66,6 +66,23 @@ pub spec fn Case.belongs_to(self, deadline: Deadline, document: Str, filed_at: M
   }
 }
 
+// The harm to rule out: a filing answers a deadline before the court's clock shows its first day,
+// or once it shows the first day of a later one.
+pub proof fn no_filing_answers_out_of_turn(case: Case, deadline: Deadline, other: Deadline) {
+  require case.deadlines.has(deadline), case.deadlines.has(other)
+
+  claim if deadline.filed_at is some(filed_at) and deadline.opens is some(opens) {
+    case.zone.clock_since(opens, filed_at) >= 0
+  }
+
+  claim if deadline.filed_at is some(filed_at)
+      and other.document == deadline.document
+      and other.opens is some(theirs)
+      and case.zone.clock_since(theirs, filed_at) >= 0 {
+    deadline.opens is some(ours) and theirs <= ours
+  }
+}
+
 // They're for one document and open together, so the same filings belong to both.
 spec fn Deadline.shares_filings_with(self, other: Deadline) -> Bool {
   @document == other.document and @first_day() == other.first_day()

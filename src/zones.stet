@@ -74,7 +74,7 @@ fn local_day(moment: Moment, offset_minutes: Int) -> Int {
 pub fn Zone.day_at(self, moment: Moment) -> Int { local_day(moment, @offset_at(moment)) }
 
 // What the court's clock shows, in microseconds since it showed the start of `date`.
-spec fn Zone.clock_since(self, date: Date, moment: Moment) -> Int {
+pub spec fn Zone.clock_since(self, date: Date, moment: Moment) -> Int {
   moment.micros() + @offset_at(moment) * 60 * 1_000_000 - date.start_of_day().micros()
 }
 
@@ -131,4 +131,25 @@ pub proof fn the_rest_of_the_table_is_not_needed(
   }
 
   claim known.is_timely(filed_at, due) == whole.is_timely(filed_at, due)
+}
+
+// Nor can the start of the table, on a date that it begins in time for. `whole` is any zone that
+// agrees with `known` once that starts, and is never more than a day ahead of it before then.
+pub proof fn the_time_before_the_table_is_not_needed(
+  known: Zone,
+  whole: Zone,
+  filed_at: Moment,
+  date: Date,
+) {
+  require not known.begins_too_late_for(date)
+  require if known.start is some(start) and filed_at < start {
+    whole.offset_at(filed_at) <= known.offset_at(filed_at) + 24 * 60
+  } else {
+    whole.offset_at(filed_at) == known.offset_at(filed_at)
+  }
+
+  claim known.is_timely(filed_at, date) == whole.is_timely(filed_at, date)
+
+  // A day that has begun by the table has really begun, so no deadline opens early.
+  claim known.clock_since(date, filed_at) < 0 or whole.clock_since(date, filed_at) >= 0
 }

@@ -70,3 +70,10 @@ test "a zone begins in time for the days that start when it does, or later" {
   expect Zone(-240, none, from: midnight + 1us).begins_too_late_for(date("2026-10-30"))
   expect not Zone(-240, none).begins_too_late_for(date("0000-01-01"))
 }
+
+test "before a zone starts, its first offset gives the date" {
+  // Havana's clocks showed 00:30 on the 7th, and then went back from 01:00 to 00:00.
+  havana = Zone(-300, none, from: moment("2027-11-07T05:00:00Z"))
+  expect not havana.begins_too_late_for(date("2027-11-07"))
+  expect havana.day_at(moment("2027-11-07T04:30:00Z")) == date("2027-11-06").day_number()
+}
