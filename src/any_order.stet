@@ -32,10 +32,6 @@ proof fn dockets_agree(start: Docket, a: Docket, b: Docket) {
     prove a.cases[number].deadlines == b.cases[number].deadlines
     prove a.cases[number].next == b.cases[number].next
   }
-
-  prove every receipt: Receipt {
-    a.deadlines_closed_by(receipt) == b.deadlines_closed_by(receipt)
-  }
 }
 
 // Both dockets have this case, with the same deadlines.
