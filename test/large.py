@@ -2,14 +2,14 @@
 """Checks every row of a large ledger against Python's own time zones.
 
 The deadlines are on and beside the days when clocks change, and the filings are close to midnight.
-The number of cases is the first argument.
+The number of cases is the first argument. Half as many again have deadlines that open.
 """
 import os
 import random
 import re
 import subprocess
 import sys
-from datetime import datetime, timedelta, timezone
+from datetime import date, datetime, timedelta, timezone
 from zoneinfo import ZoneInfo, available_timezones
 
 CASES = int(sys.argv[1]) if len(sys.argv) > 1 else 20_000
@@ -51,24 +51,33 @@ def filing_near_midnight(zone, due):
     return midnight.astimezone(timezone.utc) + timedelta(seconds=seconds)
 
 
+def opening_for(owed, document, day):
+    """The latest opens on or before the day, of the deadlines for the document."""
+    return max((opens for each, _, opens in owed if each == document and opens <= day), default=None)
+
+
 rng = random.Random(1)
 table = {name: list(periods(ZoneInfo(name))) for name in ZONES}
 docket, receipts, deadline_rows, next_rows = [], [], [], []
 unmatched = 0
-for case in map(str, range(CASES)):
+for case in map(str, range(CASES + CASES // 2)):
     zone = ZoneInfo(rng.choice(ZONES))
     changes = [until.astimezone(zone).date() for _, until in table[zone.key][:-1]]
     owed = [(rng.choice(["Answer", "Report"]), rng.choice(changes) + timedelta(rng.randint(-1, 1)))
             for _ in range(5)]
     filed = {(document, filing_near_midnight(zone, due))
              for document, due in owed for _ in range(rng.choice([0, 1, 1, 1, 2]))}
-    docket += [(case, zone.key, document, due) for document, due in owed]
+    has_opens = int(case) >= CASES
+    owed = [(document, due, due if has_opens else date.min) for document, due in owed]
+    docket += [(case, zone.key, document, due, opens if has_opens else "")
+               for document, due, opens in owed]
     receipts += [(case, document, utc(moment)) for document, moment in sorted(filed)]
 
     left = sorted((moment.astimezone(zone).date(), moment, document) for document, moment in filed)
     rows = []
-    for document, due in sorted(owed, key=lambda deadline: deadline[1]):
-        filing = next((each for each in left if each[2] == document), None)
+    for document, due, opens in sorted(owed, key=lambda deadline: deadline[1]):
+        filing = next((each for each in left if each[2] == document
+                       and opening_for(owed, document, each[0]) == opens), None)
         if filing:
             left.remove(filing)
             rest = ["met" if filing[0] <= due else "missed", filing[1].astimezone(zone).isoformat()]
@@ -89,9 +98,10 @@ rng.shuffle(receipts)
 feeds = [f"feed{n}.csv" for n in range(FEEDS)]
 for n, name in enumerate(feeds):
     write_csv(name, "case,document,filed_at", receipts[n::FEEDS])
-write_csv("docket.csv", "case,zone,document,due", docket)
-write_csv("zones.csv", "zone,offset,until",
-          [(name, offset, utc(until)) for name in ZONES for offset, until in table[name]])
+write_csv("docket.csv", "case,zone,document,due,opens", docket)
+write_csv("zones.csv", "zone,offset,from,until",
+          [(name, offset, "" if at else utc(START), utc(until))
+           for name in ZONES for at, (offset, until) in enumerate(table[name])])
 
 ledger = subprocess.run(
     [os.environ["PROGRAM"], "--zones", "zones.csv", "--docket", "docket.csv", "--now", utc(NOW),
