@@ -6,27 +6,8 @@
   exit code 0. It isn't reported, since a feed whose last column is `filed_at` needs no last line
   ending. Times that end in `Z`, or in an offset such as `-05:00`, can't be changed by a cut.
 - **Should a zone's `from` have to be an hour before an `opens` date?** It needn't be now. If the
-  clocks went back at `from`, from 01:00 to 00:00 as Havana's do, a filing at the first 00:30 is read
-  as the day before. For a deadline that opens on that very day, it's listed as "too early".
-- **Does a late filing move its case on?** The spec says that each receipt moves its case on, but
-  also that the next deadline is always the earliest *unmet* one, and only a timely filing meets
-  one. The second rule wins: a late filing closes its deadline as missed, and that stays the case's
-  next deadline until the clerk amends the docket. So that it can't hide what's coming, the ledger
-  shows the case's earliest pending deadline right below it.
-- **Should stopping a run print its ledger?** Ctrl-C or a kill prints nothing, and what was read
-  from a pipe can't be read again. For now, use `--every`, though its ledgers look just like the
-  last one.
-- **Should a receipt with an unlikely time count?** Any time does, even one after `--now`. A receipt
-  dated 1970 meets its deadline, and one dated next year makes a deadline missed before it's due.
-  The alternative is to list such receipts as unmatched.
-- **What if clocks go back across midnight,** as from 00:01 to 23:01, so that a day ends twice?
-  The date on the court's clock at the moment of filing decides. Both 23:59:59s are timely, and
-  both 00:00:00s are late.
-- **How far does the rule table have to reach?** To 01:00 on the day after each due date, or that
-  date is refused. A table that ends sooner doesn't say whether the clocks then go back into the due
-  date. This supposes that, beyond the table, they never go back by more than an hour.
-- **Should one night's run remember the last?** It doesn't. A run saves nothing, so give it all
-  the feeds that bear on the docket, old and new.
+  clocks went back at `from`, from 01:00 to 00:00 as Havana's do, a filing at the first 00:30 is
+  read as the day before. For a deadline that opens on that very day, it's listed as "too early".
 
 ## Rules that must always hold
 1. A filing at 23:59:59 on the due date, by the court's clock, is timely, and one at 00:00:00 the
@@ -42,8 +23,8 @@
 
 ## Other rules
 - A filing belongs to those deadlines for its case and document that have the latest `opens` on or
-  before its date on the court's clock. It answers no others, even if they're unmet. A blank `opens`,
-  or no such column, is earlier than any date.
+  before its date on the court's clock. It answers no others, even if they're unmet. A blank
+  `opens`, or no such column, is earlier than any date.
 - Deadlines with the same `opens` take their filings in order: the first filing answers the first
   one due, and so on, even if it's late. The latest filings are the ones left over, and are
   unmatched as "already filed".
@@ -51,11 +32,19 @@
 - A docket is refused if a row's `opens` isn't a date, is after its own `due`, or is on or before
   the `due` of a row for the same case and document that opens earlier. Of those two rows, the
   message names the one that opens later, wherever it is in the file.
+- A late filing closes its deadline as missed, and that stays the case's next deadline until the
+  clerk amends the docket. The ledger shows the case's earliest pending deadline right below it.
+- A receipt counts whatever its time, even one after `--now`. One dated 1970 meets a deadline that
+  has no `opens`, and one dated next year can make a deadline missed before it's due.
+- If clocks go back across midnight, as from 00:01 to 23:01, the date on the court's clock at the
+  moment of filing decides. Both 23:59:59s are timely, and both 00:00:00s are late.
 - On a zone's first row, `from` is when that offset began, and has to be before the row's `until`.
   On a later row it has to be blank, or the `until` of the zone's previous row. Otherwise the rule
   table is refused. A zone whose first row has no `from` has that offset for all earlier times.
 - A docket is refused if 00:00 on a `due` or `opens` date, at the zone's first offset, is before the
   zone's `from`.
+- A docket is refused unless the rule table reaches 01:00 on the day after each due date. Beyond the
+  table, the clocks are taken never to go back by more than an hour.
 - Two receipts are the same if their case, document and time (to the microsecond) are, whichever
   feeds they came from. The same document at another time is another filing.
 - Case numbers, documents, zones and the names of columns have to match exactly, apart from spaces
@@ -68,8 +57,8 @@
 - A timestamp may have an offset in place of `Z`, but one with neither is a bad line.
 - A time that's before a zone's `from` is read with its first offset, and one that's after the end
   of its rows with the last.
-- Columns may be in any order, and extra ones are ignored, whatever they're called. A header that
-  names one of its own columns twice is refused.
+- Columns may be in any order, and extra ones are ignored, whatever they're called. A header is
+  refused if it repeats a column that's read, even an optional one.
 - A row can't be longer than 1 MiB. All of it has to be UTF-8 and on one line, even an extra column.
 - A pipe's feed ends once no writer has it open, and isn't opened again.
 - A pipe that's given twice, by any names, is read once. A file is read each time, and its receipts
@@ -78,5 +67,6 @@
   lines, or none, is reported as empty. A header alone is a whole feed.
 - If a feed's last column is `case` or `document`, a last row with no line ending marks nothing, and
   is reported. A CR alone isn't a line ending. No other file needs a last line ending.
+- A run saves nothing, and doesn't remember the last one. Stopping it prints no ledger.
 - The ledger gives a matched filing's time on the court's clock, and an unmatched one's in UTC. It
   leaves out a section that has no rows.

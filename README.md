@@ -16,7 +16,6 @@ That prints [sample/ledger.txt](sample/ledger.txt).
   that interval, as well as at the end.
 - Nothing is saved, so give each run all the feeds that bear on the docket, old and new.
 - If a case owes the same document more than once, give each deadline the day when it `opens`.
-  Otherwise a filing may be taken for the wrong one.
 
 ## The files
 Each is CSV in UTF-8, with a header and then one record on each line. See [sample/](sample).
@@ -24,41 +23,61 @@ Each is CSV in UTF-8, with a header and then one record on each line. See [sampl
 | File | Columns | |
 |-|-|-|
 | Rule table | `zone,offset,until`, and optionally `from` | A zone's offsets from UTC, in order, each with the moment when it ends. On a zone's first row, `from` is when that offset began. Leave the last `until` blank if the clocks never change again. |
-| Docket | `case,zone,document,due`, and optionally `opens` | One row for each deadline. `opens` is the first day on which a filing counts for it. A date is refused unless the rule table reaches from its 00:00 to 01:00 the next day. |
+| Docket | `case,zone,document,due`, and optionally `opens` | One row for each deadline. `opens` is the first day on which a filing counts for it. A date is refused if it begins before its zone's `from`, or if the rule table doesn't reach 01:00 the next day. |
 | Feed | `case,document,filed_at` | One row for each receipt, with a time such as `2027-03-15T03:59:59Z`. If the last column is `case` or `document`, the last row needs its line ending. |
 
 | Exit code | Meaning |
 |-|-|
-| 0 | The ledger is complete, whether or not deadlines were missed. |
+| 0 | All the input was read, whether or not deadlines were missed. |
 | 1 | A feed, or a line of one, couldn't be read, or a feed is empty or may have been cut short. The ledger lists it, and has all the rest. |
 | 2 | The command line, the rule table or the docket is wrong, and there's no ledger. |
 | 3 | The ledger couldn't be written. |
 
-[NOTES.md](NOTES.md) says how late and repeated filings are treated.
+[NOTES.md](NOTES.md) says how early, late and repeated filings are treated.
+
+## Limits
+The first four can give a wrong ledger with exit code 0.
+- **Without `opens`,** a document's filings answer its deadlines in order. So a correction to
+  January's report meets February's, and a timely February is shown as missed if January's was never
+  filed. Any old receipt counts, even one whose deadline has been taken off the docket.
+- **With `opens`,** only the date decides. January's report, filed or corrected once February's has
+  opened, is taken for February's.
+- **Without `from`,** a zone's first offset holds for all earlier times, so a deadline that's older
+  than the rule table may be judged by the wrong midnight.
+- **Other cuts can go unseen.** A feed that's cut at the end of a line, or in a last column that's
+  an extra one, looks whole. So does one whose last time is cut from `+05:30` to `+05`. Nor is the
+  docket or the rule table checked for a cut.
+- **Stopping a run prints no ledger,** and what was read from a pipe can't be read again. Use
+  `--every` to have a recent one, though its ledgers look just like the final one.
 
 ## What's proved
 The proofs start from the rows of the files, once they've been read, and stop at the cells of the
 ledger, before they're laid out.
 
 **Midnight**
-- Until its rows run out, a zone has the offset of the first one that hasn't ended. Nothing checks
-  that they begin early enough, so an older deadline may be judged by the wrong midnight.
+- Until its rows run out, a zone has the offset of the first one that hasn't ended. It starts at
+  its first row's `from`, if that has one.
 - A filing is timely exactly when the court's clock hasn't reached 24:00 on the due date. So
   23:59:59 is timely and 00:00:00 is late, whenever the clocks change.
-- A docket is refused just if it names an unknown zone, puts a case in two, or has a date whose
-  zone ends before 01:00 the next day. For any other date, what the clocks do after the table ends
-  can't change a verdict, unless they go back by more than an hour.
+- A docket is refused just if it names an unknown zone, puts a case in two, has a `due` or `opens`
+  date that begins before its zone starts, has a due date whose zone ends before 01:00 the next day,
+  or has a row that opens after it's due, or by the due date of one for the same case and document
+  that opens earlier.
+- For a date that's accepted, what the clocks do after the table ends can't change whether a filing
+  is timely, unless they go back by more than an hour. Nor can what they did before a zone's `from`,
+  unless they were more than a day ahead, and that can't let a deadline open early either.
 
 **Deadlines and receipts**
 - Each row of the docket is one deadline of its case, in the zone that it names, and there are no
   others. No receipt adds, drops or moves one, and one that was met stays met.
 - Each receipt that has been taken in is there exactly once: it has closed one deadline for its own
   case and document, or it's unmatched. There's no filing time or unmatched receipt but those.
-- A document's first filing answers its first deadline, the second its second, and so on. That may
-  not be the one that the filer meant, so a document that's owed more than once can be shown as met
-  with no filing of its own, or as missed despite a timely one.
-- A receipt is unmatched only if no deadline is left for it. So no deadline is unmet while a timely
-  receipt for it is unmatched.
+- A filing answers only a deadline that it belongs to. So it never answers one before that opens,
+  by the court's clock, or once a later one for the same document has opened.
+- Of a document's deadlines that open together, the first gets the first filing, the second the
+  second, and so on. That may not be the one that the filer meant (see Limits).
+- A receipt is unmatched only if none of the deadlines that it belongs to is left for it. So no
+  deadline is unmet while a timely receipt that belongs to it is unmatched.
 - A receipt that arrives twice, with exactly the same case, document and time, marks nothing the
   second time, and counts as one repeat.
 
@@ -79,9 +98,12 @@ ledger, before they're laid out.
   readers on several cores have to get answers that some one-at-a-time order explains.
 - Reading the files' text, including times and offsets. Spacing, quotes and extra columns are tried
   in generated layouts.
-- Refusing a bad rule table, and passing each receipt on from its feed.
-- Laying out the ledger, with its totals, filing times and other sections, in an order that doesn't
-  depend on the feeds'. Whole ledgers for generated dockets in four zones are compared with a plain
-  model's, and one of 100,000 deadlines around real clock changes with Python's time zones.
+- Refusing a bad rule table, and the line that a refusal names.
+- Passing each receipt on from its feed, and listing a feed that's empty or may have been cut short.
+  A row is cut at every byte, with each column last.
+- Laying out the ledger, with its totals, filing times, reasons for unmatched receipts and other
+  sections, in an order that doesn't depend on the feeds'. Whole ledgers for generated dockets in
+  four zones are compared with a plain model's, and one of 150,000 deadlines around real clock
+  changes with Python's time zones.
 - The exit codes, including when reads and writes fail, and feeds that are pipes or are given
   more than once.
