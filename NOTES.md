@@ -1,25 +1,25 @@
 # Notes
 
 ## Open questions about the spec
-- **Should a last line with no ending be reported if its time ends in an offset of whole hours?**
-  `+05:30`, cut short to `+05`, is still a time, so the filing is read as half an hour later, with
-  exit code 0. It isn't reported, since a feed whose last column is `filed_at` needs no last line
-  ending. Times that end in `Z`, or in an offset such as `-05:00`, can't be changed by a cut.
-- **Should a zone's `from` have to be an hour before an `opens` date?** It needn't be now. If the
-  clocks went back at `from`, from 01:00 to 00:00 as Havana's do, a filing at the first 00:30 is
-  read as the day before. For a deadline that opens on that very day, it's listed as "too early".
+- **Should a move be able to make a filing late after it was made?** It can now, since a move counts
+  as if the docket had its date. A filing on March 8 for a deadline of March 10 is missed if an
+  order of March 9 moves that to March 5, until another order accepts it. Rule 6 is taken to be
+  about one run, whose orders are all applied before its first receipt.
 
 ## Rules that must always hold
 1. A filing at 23:59:59 on the due date, by the court's clock, is timely, and one at 00:00:00 the
    next day is late, even on a day when the clocks change.
-2. A case's next deadline is always its earliest unmet one.
+2. A case's next deadline is always its earliest unmet one, by the dates as moved. Only missed and
+   pending deadlines are unmet.
 3. Nobody sees a deadline marked met while its case still waits on it, or the other way around.
 4. A receipt that arrives twice marks nothing the second time.
 5. No receipt is lost: each closes one deadline, or is listed as matching nothing.
 6. A deadline that was met stays met.
-7. The ledger is the same in whatever order the receipts arrive.
+7. The ledger is the same in whatever order the receipts arrive or the orders are listed.
 8. A filing never answers a deadline before that deadline opens, by the court's clock.
 9. No deadline is unmet while a timely receipt that belongs to it is unmatched.
+10. A deadline is accepted or vacated only by an order that names it, and no order excuses a filing
+    made after its own day.
 
 ## Other rules
 - A filing belongs to those deadlines for its case and document that have the latest `opens` on or
@@ -32,8 +32,9 @@
 - A docket is refused if a row's `opens` isn't a date, is after its own `due`, or is on or before
   the `due` of a row for the same case and document that opens earlier. Of those two rows, the
   message names the one that opens later, wherever it is in the file.
-- A late filing closes its deadline as missed, and that stays the case's next deadline until the
-  clerk amends the docket. The ledger shows the case's earliest pending deadline right below it.
+- A late filing closes its deadline as missed, and that stays the case's next deadline until an
+  order or the docket says otherwise. The ledger shows the case's earliest pending deadline below
+  it.
 - A receipt counts whatever its time, even one after `--now`. One dated 1970 meets a deadline that
   has no `opens`, and one dated next year can make a deadline missed before it's due.
 - If clocks go back across midnight, as from 00:01 to 23:01, the date on the court's clock at the
@@ -42,7 +43,9 @@
   On a later row it has to be blank, or the `until` of the zone's previous row. Otherwise the rule
   table is refused. A zone whose first row has no `from` has that offset for all earlier times.
 - A docket is refused if 00:00 on a `due` or `opens` date, at the zone's first offset, is before the
-  zone's `from`.
+  zone's `from`. Right at `from` is soon enough. So if the clocks went back then, from 01:00 to
+  00:00 as Havana's do, a filing at the first 00:30 is "too early" for a deadline that opens that
+  day.
 - A docket is refused unless the rule table reaches 01:00 on the day after each due date. Beyond the
   table, the clocks are taken never to go back by more than an hour.
 - Two receipts are the same if their case, document and time (to the microsecond) are, whichever
@@ -66,7 +69,37 @@
 - A feed that has rows but no header is reported and skipped. One that ends with nothing but blank
   lines, or none, is reported as empty. A header alone is a whole feed.
 - If a feed's last column is `case` or `document`, a last row with no line ending marks nothing, and
-  is reported. A CR alone isn't a line ending. No other file needs a last line ending.
+  is reported. A CR alone isn't a line ending. No other file needs a last line ending. So a
+  last `filed_at` that's cut from `+05:30` to `+05` is read as half an hour later, and not reported.
 - A run saves nothing, and doesn't remember the last one. Stopping it prints no ledger.
 - The ledger gives a matched filing's time on the court's clock, and an unmatched one's in UTC. It
   leaves out a section that has no rows.
+
+### Court orders
+- An order names every docket row with its case, document and `due`. That's the docket's date, even
+  after a move. A deadline's orders take effect in order of `entered`, whatever `--now` is.
+- The latest move decides the due date, as if the docket had it. Deadlines are shown, and take their
+  filings, by the dates as moved, and ties keep the docket's order. No order changes `opens`, or
+  which deadlines a filing belongs to.
+- A vacated deadline isn't owed, unless a later order moves it. The first order that vacates it
+  after its latest move is the one that counts.
+- A vacated deadline keeps its turn for a filing made on or before that order's `entered`, by the
+  court's clock. A later filing goes to the next deadline that it belongs to, if one is free.
+- A filing left over is unmatched as "vacated" if it belongs to a vacated deadline with no filing.
+- An `accepted` order excuses the deadline's late filing, if that was made on or before `entered`,
+  by the court's clock. No later order takes that back, even a move.
+- A deadline's status is the first that applies of met, accepted, vacated, and pending or missed.
+- A case with nothing unmet shows "(all met)" if every deadline is met, and else "(nothing due)".
+- With `--orders`, the totals also count accepted and vacated deadlines, even if there are no
+  orders. "Orders" lists each order with the docket's due date, sorted as text by its columns from
+  the left.
+- The docket has to be valid without its orders. An order is refused if it can't be read, names no
+  deadline, is a move with no `new_due`, or is another kind with one. The header needs `new_due`
+  even if nothing is moved, and the three kinds are written in lower case.
+- Of two orders for one deadline that were entered on the same day, the later line is refused, even
+  if they're identical.
+- A deadline's latest move is refused if the docket would be with that date, by the rule table or by
+  any `opens`. That holds even if the deadline, or the one whose `opens` it reaches, is vacated. The
+  dates of earlier moves aren't checked.
+- The rule table has to cover the `entered` of every `vacated` or `accepted` order as it does a due
+  date, even if the order changes nothing. It needn't cover a move's.
