@@ -40,11 +40,7 @@ spec fn owe_the_same(a: Docket, b: Docket, number: Text) -> Bool {
     and b.cases.get(number) is some(theirs)
     and ours.zone == theirs.zone
     and ours.deadlines.size == theirs.deadlines.size
-    and every i, deadline in ours.deadlines {
-      theirs.deadlines[i].document == deadline.document
-        and theirs.deadlines[i].due == deadline.due
-        and theirs.deadlines[i].opens == deadline.opens
-    }
+    and every i, deadline in ours.deadlines { theirs.deadlines[i].has_the_terms_of(deadline) }
 }
 
 // The case's first `count` deadlines have the same filings in both dockets.

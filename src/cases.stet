@@ -3,7 +3,13 @@ import time { Date }
 import ./zones { Zone }
 
 // A filing closes a deadline. It also meets the deadline if it's timely.
-pub data Deadline { document: Text, due: Date, opens: Date? = none, filed_at: Moment? = none }
+pub data Deadline {
+  document: Text,
+  due: Date,
+  opens: Date? = none,
+  accepted_on: Date? = none,  // The court excuses a late filing that was made by this day.
+  filed_at: Moment? = none,
+}
 
 const before_any_date = Int.min_value()
 
@@ -16,27 +22,39 @@ pub fn Deadline.is_met(self, zone: Zone) -> Bool {
   @filed_at is some(moment) and zone.is_timely(moment, @due)
 }
 
-pub type Status = met | missed | pending
+fn Deadline.is_excused(self, zone: Zone) -> Bool {
+  @filed_at is some(moment) and @accepted_on is some(day) and zone.is_timely(moment, day)
+}
+
+pub fn Deadline.is_unmet(self, zone: Zone) -> Bool { not @is_met(zone) and not @is_excused(zone) }
+
+// They're the same deadline, whatever has been filed for each.
+pub spec fn Deadline.has_the_terms_of(self, other: Deadline) -> Bool {
+  @document == other.document
+    and @due == other.due
+    and @opens == other.opens
+    and @accepted_on == other.accepted_on
+}
+
+pub type Status = met | missed | pending | accepted
 
 pub fn Deadline.status(self, zone: Zone, now: Moment) -> Status {
   claim (result == :met) == @is_met(zone)
+  claim (result == :accepted) == (not @is_met(zone) and @is_excused(zone))
+  claim (result is :missed | :pending) == @is_unmet(zone)
 
   // A deadline is pending only while nothing is filed, and a filing would still be timely.
   claim (result == :pending) == (@filed_at is none and zone.is_timely(now, @due))
 
-  if @filed_at is some(moment) {
-    if zone.is_timely(moment, @due) { :met } else { :missed }
-  } else if zone.is_timely(now, @due) {
-    :pending
-  } else {
-    :missed
-  }
+  if @is_met(zone) { return :met }
+  if @is_excused(zone) { return :accepted }
+  if @filed_at is none and zone.is_timely(now, @due) { :pending } else { :missed }
 }
 
 pub type Case {
   pub readonly zone: Frozen<Zone>,
   pub readonly deadlines: List<Deadline>,
-  pub readonly next: Size = 0,  // A position in `deadlines`, or its size once all are met.
+  pub readonly next: Size = 0,  // A position in `deadlines`, or its size if none is unmet.
   has_opens: Bool,  // If not, a filing needn't search for the deadlines that opened last.
 }
   claim @has_opens == @deadlines.any(deadline => deadline.opens is not none)
@@ -46,8 +64,8 @@ pub type Case {
       @deadlines[i].due.day_number() <= @deadlines[j].due.day_number()
     }
   }
-  // A case never moves past a deadline that isn't met.
-  claim every i in 0..@next { @deadlines[i].is_met(@zone) }
+  // A case never moves past an unmet deadline.
+  claim every i in 0..@next { not @deadlines[i].is_unmet(@zone) }
   claim in_filing_order(@zone, @deadlines)
   // A filing only ever answers a deadline that it belongs to.
   claim every deadline in @deadlines {
@@ -186,9 +204,7 @@ spec fn is_fair_change(
   document: Str,
   filed_at: Moment,
 ) -> Bool {
-  after.document == before.document
-    and after.due == before.due
-    and after.opens == before.opens
+  after.has_the_terms_of(before)
     // It doesn't touch another document's deadline,
     and (before.document == document or after.filed_at == before.filed_at)
     // or undo one that was met,
@@ -309,9 +325,9 @@ pub fn Case.mark(edit self, document: Str, filed_at: Moment) -> Moment? {
   unplaced
 }
 
-// The next deadline is the earliest unmet one: it isn't met, and all before it are.
+// The next deadline is the earliest unmet one: it's unmet, and none before it is.
 pub spec fn Case.is_up_to_date(self) -> Bool {
-  @next == @deadlines.size or not @deadlines[@next].is_met(@zone)
+  @next == @deadlines.size or @deadlines[@next].is_unmet(@zone)
 }
 
 // `later` is this case, with the same deadlines, and it still meets all that this one does.
@@ -319,26 +335,24 @@ pub spec fn Case.is_kept_by(self, later: Case) -> Bool {
   later.zone == @zone
     and later.deadlines.size == @deadlines.size
     and every i, deadline in @deadlines {
-      later.deadlines[i].document == deadline.document
-        and later.deadlines[i].due == deadline.due
-        and later.deadlines[i].opens == deadline.opens
+      later.deadlines[i].has_the_terms_of(deadline)
         and (not deadline.is_met(@zone) or later.deadlines[i].is_met(@zone))
     }
 }
 
-// Moves the case on, past the deadlines that have been met.
+// Moves the case on to its earliest unmet deadline.
 pub fn Case.advance(edit self) {
   claim @deadlines == old @deadlines and @zone == old @zone
   claim @is_up_to_date()
 
   // No unmet deadline is due before the next one.
   claim every deadline in @deadlines {
-    if not deadline.is_met(@zone) {
+    if deadline.is_unmet(@zone) {
       @next < @deadlines.size and @deadlines[@next].due <= deadline.due
     }
   }
 
-  while @next < @deadlines.size and @deadlines[@next].is_met(@zone) { @next += 1 }
+  while @next < @deadlines.size and not @deadlines[@next].is_unmet(@zone) { @next += 1 }
 }
 
 pub fn Case.next_deadline(self) -> read Deadline? { @deadlines.get(@next) }

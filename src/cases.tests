@@ -52,3 +52,21 @@ test "a timely filing keeps its place from an earlier late one, when a day ends 
   expect case.file("Answer", "2010-11-07T02:30:30Z") == moment("2010-11-07T02:30:30Z")
   expect case.next_due() is none
 }
+
+// An answer is due on March 10, and an order of the 15th accepts it. A reply is due later.
+fn after_acceptance(filings: [Str]) -> (Status, Date?) {
+  answer = Deadline { document: "Answer", due: date("2027-03-10"), accepted_on: date("2027-03-15") }
+  reply = Deadline { document: "Reply", due: date("2027-04-01") }
+  var case = Case(Frozen.of(new_york()), [answer, reply])
+  for filed_at in filings { _ = case.file("Answer", filed_at) }
+  (case.deadlines[0].status(case.zone, moment("2027-03-17T12:00:00Z")), case.next_due())
+}
+
+test after_acceptance {
+  []                       => (:missed, date("2027-03-10"))
+  ["2027-03-11T04:59:59Z"] => (:met, date("2027-04-01"))
+  ["2027-03-11T05:00:00Z"] => (:accepted, date("2027-04-01"))
+  ["2027-03-16T03:59:59Z"] => (:accepted, date("2027-04-01"))
+  ["2027-03-16T04:00:00Z"] => (:missed, date("2027-03-10"))
+  ["2027-03-16T04:00:00Z", "2027-03-16T03:59:59Z"] => (:accepted, date("2027-04-01"))
+}

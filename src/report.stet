@@ -25,6 +25,7 @@ spec fn can_still_be_met(case: Case, deadline: Deadline, now: Moment) -> Bool {
 fn deadline_row(number: Str, case: Case, deadline: Deadline, now: Moment) -> Row {
   claim result.size == 4 and result[..3] == [number, deadline.document, "{deadline.due}"]
   claim (result[3] == "met") == deadline.is_met(case.zone)
+  claim (result[3] == "accepted") == (deadline.status(case.zone, now) == :accepted)
   claim (result[3] == "pending") == can_still_be_met(case, deadline, now)
 
   [number, deadline.document, "{deadline.due}", deadline.status(case.zone, now).name]
@@ -44,12 +45,18 @@ fn deadlines_section(by_number: Map<Text, Case>, now: Moment) -> Text {
 }
 
 fn next_rows(number: Str, case: Case, now: Moment) -> List<Row> {
-  spec first_unmet = case.deadlines.find_where(each => not each.is_met(case.zone))
+  spec first_unmet = case.deadlines.find_where(each => each.is_unmet(case.zone))
   spec first_open = case.deadlines.find_where(each => can_still_be_met(case, each, now))
 
   // A case says "(all met)" exactly when it's so.
   claim if case.is_up_to_date() {
     (result == [[number, "(all met)"]]) == case.deadlines.all(each => each.is_met(case.zone))
+  }
+
+  // It says "(nothing due)" exactly when some aren't met, and yet none is unmet.
+  claim if case.is_up_to_date() {
+    (result == [[number, "(nothing due)"]])
+      == (first_unmet is none and case.deadlines.any(each => not each.is_met(case.zone)))
   }
 
   // Otherwise it shows its earliest unmet deadline, then the earliest that can still be met if
@@ -64,7 +71,11 @@ fn next_rows(number: Str, case: Case, now: Moment) -> List<Row> {
         }
   }
 
-  next = case.next_deadline() else return [[number, "(all met)"]]
+  next = case.next_deadline() else {
+    are_all_met = case.deadlines.all(each => each.is_met(case.zone))
+    return [[number, if are_all_met { "(all met)" } else { "(nothing due)" }]]
+  }
+
   var rows: List<Row> = [deadline_row(number, case, next, now)]
 
   // A missed deadline stays next, and mustn't hide one that can still be met.
@@ -121,12 +132,12 @@ fn problems_section(problems: [Problem]) -> Text {
 }
 
 fn totals(snapshot: Snapshot, now: Moment) -> Text {
-  var counts = [0; 3]
+  var counts = [0; 4]
   for _, case in snapshot.cases {
     for deadline in case.deadlines { counts[Int(deadline.status(case.zone, now))] += 1 }
   }
 
-  by_status = Status.all.map(status => "{counts[Int(status)]} {status.name}").join(", ")
+  by_status = Status.all[..3].map(status => "{counts[Int(status)]} {status.name}").join(", ")
   "Deadlines: {by_status}. Receipts: {snapshot.unmatched.size} unmatched, {snapshot.repeat_count} repeated.\n"
 }
 

@@ -24,3 +24,11 @@ test next_shown {
   [], 15                             => "1 Answer 2027-03-13 missed; 1 Reply 2027-03-20 pending"
   [], 21                             => "1 Answer 2027-03-13 missed"
 }
+
+test "a case whose late filing was accepted has nothing due, but isn't all met" {
+  answer = Deadline { document: "Answer", due: date("2027-03-13"), accepted_on: date("2027-03-15") }
+  var case = Case(Frozen.of(new_york()), [answer])
+  expect case.mark("Answer", moment("2027-03-14T17:00:00Z")) is none
+  case.advance()
+  expect next_rows("1", case, moment("2027-03-16T17:00:00Z")) == [["1", "(nothing due)"]]
+}

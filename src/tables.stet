@@ -106,13 +106,14 @@ pub fn parse_docket(contents: [u8], known_zones: Map<Text, Frozen<Zone>>) -> Map
   cases_of(rows.read_all<DocketRow>(contents, optional: ["opens"]), known_zones)
 }
 
-// How many of the rows give this case this deadline, with nothing filed.
+// How many of the rows give this case this deadline, with nothing filed or ordered.
 spec fn times_listed(docket: [(Int, DocketRow)], number: Str, owed: Deadline) -> Int {
   docket.count(((_, row)) => {
     row.case == number
       and row.document == owed.document
       and row.due == owed.due
       and row.opens == owed.opens
+      and owed.accepted_on is none
       and owed.filed_at is none
   })
 }
