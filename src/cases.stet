@@ -8,6 +8,7 @@ pub data Deadline {
   due: Date,
   opens: Date? = none,
   accepted_on: Date? = none,  // The court excuses a late filing that was made by this day.
+  vacated_on: Date? = none,   // It's no longer owed, and takes no filing from after this day.
   filed_at: Moment? = none,
 }
 
@@ -26,7 +27,13 @@ fn Deadline.is_excused(self, zone: Zone) -> Bool {
   @filed_at is some(moment) and @accepted_on is some(day) and zone.is_timely(moment, day)
 }
 
-pub fn Deadline.is_unmet(self, zone: Zone) -> Bool { not @is_met(zone) and not @is_excused(zone) }
+pub fn Deadline.is_unmet(self, zone: Zone) -> Bool {
+  not @is_met(zone) and not @is_excused(zone) and @vacated_on is none
+}
+
+pub fn Deadline.was_vacated_before(self, zone: Zone, filed_at: Moment) -> Bool {
+  @vacated_on is some(day) and not zone.is_timely(filed_at, day)
+}
 
 // They're the same deadline, whatever has been filed for each.
 pub spec fn Deadline.has_the_terms_of(self, other: Deadline) -> Bool {
@@ -34,20 +41,25 @@ pub spec fn Deadline.has_the_terms_of(self, other: Deadline) -> Bool {
     and @due == other.due
     and @opens == other.opens
     and @accepted_on == other.accepted_on
+    and @vacated_on == other.vacated_on
 }
 
-pub type Status = met | missed | pending | accepted
+pub type Status = met | missed | pending | accepted | vacated
 
 pub fn Deadline.status(self, zone: Zone, now: Moment) -> Status {
   claim (result == :met) == @is_met(zone)
   claim (result == :accepted) == (not @is_met(zone) and @is_excused(zone))
+  claim (result == :vacated)
+    == (not @is_met(zone) and not @is_excused(zone) and @vacated_on is not none)
   claim (result is :missed | :pending) == @is_unmet(zone)
 
-  // A deadline is pending only while nothing is filed, and a filing would still be timely.
-  claim (result == :pending) == (@filed_at is none and zone.is_timely(now, @due))
+  // A deadline is pending only while it's owed, nothing is filed, and a filing would be timely.
+  claim (result == :pending)
+    == (@vacated_on is none and @filed_at is none and zone.is_timely(now, @due))
 
   if @is_met(zone) { return :met }
   if @is_excused(zone) { return :accepted }
+  if @vacated_on is not none { return :vacated }
   if @filed_at is none and zone.is_timely(now, @due) { :pending } else { :missed }
 }
 
@@ -70,6 +82,10 @@ pub type Case {
   // A filing only ever answers a deadline that it belongs to.
   claim every deadline in @deadlines {
     if deadline.filed_at is some(moment) { @belongs_to(deadline, deadline.document, moment) }
+  }
+  // A vacated deadline has no filing from after the order's day.
+  claim every deadline in @deadlines {
+    if deadline.filed_at is some(moment) { not deadline.was_vacated_before(@zone, moment) }
   }
 
 // The deadline is for the document, and is open on the filing's date by the court's clock.
@@ -106,12 +122,12 @@ spec fn Deadline.shares_filings_with(self, other: Deadline) -> Bool {
   @document == other.document and @first_day() == other.first_day()
 }
 
-// Of deadlines that share filings, the first one due gets the first, and so on.
+// Of deadlines that share filings, the first one due gets the first that it can take, and so on.
 spec fn in_filing_order(zone: Zone, deadlines: [Deadline]) -> Bool {
   every j in 0..deadlines.size {
     every i in 0..j {
       if deadlines[i].shares_filings_with(deadlines[j]) and deadlines[j].filed_at is some(later) {
-        deadlines[i].was_closed_by(zone, later)
+        deadlines[i].has_no_room_for(zone, later)
       }
     }
   }
@@ -136,11 +152,13 @@ pub fn Case.new(take zone: Frozen<Zone>, owed: [Deadline]) -> Case {
   claim keeps_ties(result.deadlines, owed, (a, b) => a.due.day_number() < b.due.day_number())
 
   claim result.has_no_filings()
-  claim result.next == 0
+  claim result.is_up_to_date()
 
   deadlines = owed.sorted_by(deadline => deadline.due.day_number())
   has_opens = deadlines.any(deadline => deadline.opens is not none)
-  Case { zone, deadlines, has_opens }
+  var case = Case { zone, deadlines, has_opens }
+  case.advance()  // The first ones may have been vacated.
+  case
 }
 
 // The first day of the deadlines that a filing belongs to, if there are any.
@@ -171,6 +189,23 @@ fn Case.opening_for(self, document: Str, filed_at: Moment) -> Int {
   latest
 }
 
+// Whether the filing belongs to a vacated deadline that has none.
+pub fn Case.has_vacated_place_for(self, document: Str, filed_at: Moment) -> Bool {
+  claim result == any deadline in @deadlines {
+    @belongs_to(deadline, document, filed_at)
+      and deadline.vacated_on is not none
+      and deadline.filed_at is none
+  }
+
+  opening = @opening_for(document, filed_at)
+  @deadlines.any(deadline => {
+    deadline.vacated_on is not none
+      and deadline.filed_at is none
+      and deadline.document == document
+      and deadline.first_day() == opening
+  })
+}
+
 // Filings are ordered by local date first, since clocks that go back across midnight can make a
 // later filing timely where an earlier one isn't.
 fn comes_before(zone: Zone, a: Moment, b: Moment) -> Bool {
@@ -184,10 +219,14 @@ pub spec fn Deadline.was_closed_by(self, zone: Zone, moment: Moment) -> Bool {
       or zone.day_at(filed_at) == zone.day_at(moment) and filed_at <= moment)
 }
 
-// Every deadline that the filing belongs to has one that's no later.
+pub spec fn Deadline.has_no_room_for(self, zone: Zone, moment: Moment) -> Bool {
+  @was_closed_by(zone, moment) or @was_vacated_before(zone, moment)
+}
+
+// Every deadline that the filing belongs to has one that's no later, or was vacated before it.
 pub spec fn Case.has_no_room_for(self, document: Str, filed_at: Moment) -> Bool {
   every deadline in @deadlines {
-    not @belongs_to(deadline, document, filed_at) or deadline.was_closed_by(@zone, filed_at)
+    not @belongs_to(deadline, document, filed_at) or deadline.has_no_room_for(@zone, filed_at)
   }
 }
 
@@ -215,12 +254,31 @@ spec fn is_fair_change(
     and (zone.is_timely(filed_at, before.due) or after.is_met(zone) == before.is_met(zone))
 }
 
-// The filing belongs to the deadline at `at`, and all the earlier ones that share it are met.
+// The filing belongs to the deadline at `at`, which is still owed, and all the earlier ones that
+// share it are met, or were vacated before it.
 spec fn Case.has_its_turn(self, at: Int, document: Str, filed_at: Moment) -> Bool {
   0 <= at < @deadlines.size
     and @belongs_to(@deadlines[at], document, filed_at)
+    and @deadlines[at].vacated_on is none
     and every i in 0..at {
-      not @deadlines[i].shares_filings_with(@deadlines[at]) or @deadlines[i].is_met(@zone)
+      not @deadlines[i].shares_filings_with(@deadlines[at])
+        or @deadlines[i].is_met(@zone)
+        or @deadlines[i].was_vacated_before(@zone, filed_at)
+    }
+}
+
+// The filing belongs to the deadline at `at`, which has none. If that's vacated, it wasn't before
+// this filing, or before one that this could push on to it.
+spec fn Case.is_waiting(self, at: Int, document: Str, filed_at: Moment) -> Bool {
+  0 <= at < @deadlines.size
+    and @belongs_to(@deadlines[at], document, filed_at)
+    and @deadlines[at].filed_at is none
+    and not @deadlines[at].was_vacated_before(@zone, filed_at)
+    and every i in 0..at {
+      if @deadlines[i].shares_filings_with(@deadlines[at])
+          and @deadlines[i].filed_at is some(held) {
+        not @deadlines[at].was_vacated_before(@zone, held)
+      }
     }
 }
 
@@ -230,8 +288,8 @@ pub spec fn Case.closed_count(self) -> Int {
 
 // Gives a filing to the deadlines that it belongs to, so that the first filing answers the first
 // one due, the second the second, and so on. Feeds deliver filings in any order, so one may take a
-// later filing's place, and push that on to the next deadline. Returns the filing that's left with
-// no deadline, if there is one.
+// later filing's place, and push that on to the next deadline. A filing passes over a deadline that
+// was vacated before it. Returns the filing that's left with no deadline, if there is one.
 //
 // This leaves `next` alone, so follow it with `advance` before anyone else reads the case.
 pub fn Case.mark(edit self, document: Str, filed_at: Moment) -> Moment? {
@@ -242,9 +300,8 @@ pub fn Case.mark(edit self, document: Str, filed_at: Moment) -> Moment? {
   }
 
   // One deadline is closed if any that the filing belongs to is waiting, and otherwise none is.
-  claim (result is none) == any deadline in old @deadlines {
-    (old self).belongs_to(deadline, document, filed_at) and deadline.filed_at is none
-  }
+  claim (result is none)
+    == any i in 0..@deadlines.size { (old self).is_waiting(i, document, filed_at) }
 
   claim @closed_count() == (old self).closed_count() + if result is none { 1 } else { 0 }
 
@@ -296,7 +353,7 @@ pub fn Case.mark(edit self, document: Str, filed_at: Moment) -> Moment? {
     invariant every i in 0..at {
       @deadlines[i].document != document
         or @deadlines[i].first_day() != opening
-        or @deadlines[i].was_closed_by(@zone, unplaced)
+        or @deadlines[i].has_no_room_for(@zone, unplaced)
     }
 
     invariant every i in 0..@deadlines.size {
@@ -311,6 +368,7 @@ pub fn Case.mark(edit self, document: Str, filed_at: Moment) -> Moment? {
     }
 
     if deadline.document != document or deadline.first_day() != opening { continue }
+    if deadline.was_vacated_before(@zone, unplaced) { continue }
     holder = deadline.filed_at else {
       deadline.filed_at = unplaced
       return none

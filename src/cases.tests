@@ -70,3 +70,35 @@ test after_acceptance {
   ["2027-03-16T04:00:00Z"] => (:missed, date("2027-03-10"))
   ["2027-03-16T04:00:00Z", "2027-03-16T03:59:59Z"] => (:accepted, date("2027-04-01"))
 }
+
+// Reports are due on January 31 and February 28, and an order of February 5 vacates one of them.
+// Each filing is a day and a time in 2027, in UTC. The answer has each report's status and filing.
+fn after_vacating(vacated: Int, filings: [Str]) -> Text {
+  var owed =
+    ["2027-01-31", "2027-02-28"].map(due => Deadline { document: "Report", due: date(due) })
+  owed[vacated].vacated_on = date("2027-02-05")
+  var case = Case(Frozen.of(new_york()), owed)
+  for filed_at in filings { _ = case.file("Report", "2027-{filed_at}:00Z") }
+  case.deadlines
+    .map(each => {
+      status = each.status(case.zone, moment("2027-02-20T12:00:00Z"))
+      if each.filed_at is some(at) { "{status.name} {"{at}"[5..16]}" } else { copy status.name }
+    })
+    .join(", ")
+}
+
+test after_vacating {
+  0, []                             => "vacated, pending"
+  0, ["01-30T15:00"]                => "met 01-30T15:00, pending"
+  0, ["02-06T04:59"]                => "vacated 02-06T04:59, pending"
+  0, ["02-06T05:00"]                => "vacated, met 02-06T05:00"
+  0, ["02-03T15:00", "02-02T15:00"] => "vacated 02-02T15:00, met 02-03T15:00"
+  1, ["02-03T15:00", "01-30T15:00"] => "met 01-30T15:00, met 02-03T15:00"
+  1, ["02-10T15:00", "01-30T15:00"] => "met 01-30T15:00, vacated"
+}
+
+test "a case doesn't wait on a vacated deadline, even before its first receipt" {
+  answer = Deadline { document: "Answer", due: date("2027-03-10"), vacated_on: date("2027-03-01") }
+  reply = Deadline { document: "Reply", due: date("2027-04-01") }
+  expect Case(Frozen.of(new_york()), [reply, answer]).next_due() == date("2027-04-01")
+}

@@ -19,7 +19,8 @@ pub type Docket {
   claim every receipt: Receipt {
     @deadlines_closed_by(receipt) + @unmatched.count_of(receipt) == Int(@seen.has(receipt))
   }
-  // A receipt is unmatched only if earlier filings have closed every deadline that it belongs to.
+  // A receipt is unmatched only if every deadline that it belongs to was closed by an earlier
+  // filing, or vacated on an earlier day.
   claim every receipt in @unmatched {
     if @cases.get(receipt.case_number) is some(case) {
       case.has_no_room_for(receipt.document, receipt.filed_at)
@@ -51,12 +52,14 @@ pub proof fn no_timely_receipt_goes_to_waste(docket: Docket, receipt: Receipt, d
   claim if docket.cases.get(receipt.case_number) is some(case)
       and case.deadlines.has(deadline)
       and case.belongs_to(deadline, receipt.document, receipt.filed_at) {
-    deadline.is_met(case.zone) or not case.zone.is_timely(receipt.filed_at, deadline.due)
+    deadline.is_met(case.zone)
+      or deadline.was_vacated_before(case.zone, receipt.filed_at)
+      or not case.zone.is_timely(receipt.filed_at, deadline.due)
   }
 }
 
 pub fn Docket.new(take cases: Map<Text, Case>) -> Docket {
-  proved require every _, case in cases { case.has_no_filings() }
+  proved require every _, case in cases { case.has_no_filings() and case.is_up_to_date() }
 
   claim identical(result.cases, old cases)
   claim result.seen.is_empty() and result.repeat_count == 0

@@ -19,13 +19,16 @@ fn court_time(zone: Zone, moment: Moment) -> Text {
 }
 
 spec fn can_still_be_met(case: Case, deadline: Deadline, now: Moment) -> Bool {
-  deadline.filed_at is none and case.zone.is_timely(now, deadline.due)
+  deadline.vacated_on is none
+    and deadline.filed_at is none
+    and case.zone.is_timely(now, deadline.due)
 }
 
 fn deadline_row(number: Str, case: Case, deadline: Deadline, now: Moment) -> Row {
   claim result.size == 4 and result[..3] == [number, deadline.document, "{deadline.due}"]
   claim (result[3] == "met") == deadline.is_met(case.zone)
   claim (result[3] == "accepted") == (deadline.status(case.zone, now) == :accepted)
+  claim (result[3] == "vacated") == (deadline.status(case.zone, now) == :vacated)
   claim (result[3] == "pending") == can_still_be_met(case, deadline, now)
 
   [number, deadline.document, "{deadline.due}", deadline.status(case.zone, now).name]
@@ -105,6 +108,7 @@ fn unmatched_reason(by_number: Map<Text, Case>, receipt: Receipt) -> Text {
   case = by_number.get(receipt.case_number) else return "unknown case"
   is_owed = case.deadlines.any(deadline => deadline.document == receipt.document)
   if not is_owed { return "no such deadline" }
+  if case.has_vacated_place_for(receipt.document, receipt.filed_at) { return "vacated" }
   is_open = case.deadlines.any(
     deadline => deadline.is_open_to(case.zone, receipt.document, receipt.filed_at)
   )
@@ -132,7 +136,7 @@ fn problems_section(problems: [Problem]) -> Text {
 }
 
 fn totals(snapshot: Snapshot, now: Moment) -> Text {
-  var counts = [0; 4]
+  var counts = [0; 5]
   for _, case in snapshot.cases {
     for deadline in case.deadlines { counts[Int(deadline.status(case.zone, now))] += 1 }
   }

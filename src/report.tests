@@ -32,3 +32,23 @@ test "a case whose late filing was accepted has nothing due, but isn't all met" 
   case.advance()
   expect next_rows("1", case, moment("2027-03-16T17:00:00Z")) == [["1", "(nothing due)"]]
 }
+
+// January's report was vacated on January 20, and February's opens on February 15. The last of the
+// filings, which are days in 2027, is left over.
+fn reason_after(days: [Str]) -> Text {
+  owed: List<Deadline> = [
+    Deadline { document: "Report", due: date("2027-01-31"), vacated_on: date("2027-01-20") },
+    Deadline { document: "Report", due: date("2027-02-28"), opens: date("2027-02-15") },
+  ]
+  var case = Case(Frozen.of(new_york()), owed)
+  left_over = days.filter_map(day => case.mark("Report", moment("2027-{day}T17:00:00Z")))
+  expect left_over.size == 1
+  receipt = Receipt { case_number: "1", document: "Report", filed_at: left_over[0] }
+  unmatched_reason(Map.of_pairs([("1", case)]), receipt)
+}
+
+test reason_after {
+  ["01-21"]          => "vacated"
+  ["01-20", "01-21"] => "already filed"
+  ["02-15", "02-16"] => "already filed"
+}

@@ -114,6 +114,7 @@ spec fn times_listed(docket: [(Int, DocketRow)], number: Str, owed: Deadline) ->
       and row.due == owed.due
       and row.opens == owed.opens
       and owed.accepted_on is none
+      and owed.vacated_on is none
       and owed.filed_at is none
   })
 }
