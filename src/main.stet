@@ -40,7 +40,8 @@ fn read_table<T: Owned>(file: cli.File, parse: fn([u8]) -> T fails BadLine) -> T
 
 fn read_docket(options: Options) -> Docket {
   zones = read_table(options.zones, tables.parse_zones)
-  Docket(read_table(options.docket, contents => tables.parse_docket(contents, zones)))
+  drafts = read_table(options.docket, contents => tables.parse_docket(contents, zones))
+  Docket(tables.cases_of(drafts))
 }
 
 // Ends the program if the output fails, since there's then no point in reading the feeds.

@@ -99,11 +99,16 @@ fn zones_of(table: [(Int, ZoneRow)]) -> Map<Text, Frozen<Zone>> {
   Map.of_pairs(by_name.map((name, zone) => (copy name, Frozen.of(zone))))
 }
 
-type Draft { zone_name: Text, zone: Frozen<Zone>, owed: List<Deadline> = [] }
+// A case before any filing. Its deadlines are still in the docket's order, which decides ties.
+pub data Draft { zone_name: Text, zone: Frozen<Zone>, owed: List<Deadline> = [] }
+
+pub spec fn Draft.has_no_filings(self) -> Bool {
+  every deadline in @owed { deadline.filed_at is none }
+}
 
 // Returns the cases by number, in the order in which the docket first names them.
-pub fn parse_docket(contents: [u8], known_zones: Map<Text, Frozen<Zone>>) -> Map<Text, Case> {
-  cases_of(rows.read_all<DocketRow>(contents, optional: ["opens"]), known_zones)
+pub fn parse_docket(contents: [u8], known_zones: Map<Text, Frozen<Zone>>) -> Map<Text, Draft> {
+  drafts_of(rows.read_all<DocketRow>(contents, optional: ["opens"]), known_zones)
 }
 
 // How many of the rows give this case this deadline, with nothing filed or ordered.
@@ -167,7 +172,7 @@ fn check_opens(line: Int, row: DocketRow, owed: [Deadline]) {
   }
 }
 
-fn cases_of(docket: [(Int, DocketRow)], known_zones: Map<Text, Frozen<Zone>>) -> Map<Text, Case> {
+fn drafts_of(docket: [(Int, DocketRow)], known_zones: Map<Text, Frozen<Zone>>) -> Map<Text, Draft> {
   // A docket is refused just if the rule table doesn't cover a row, a case is in two zones, or a
   // row opens out of turn.
   claim succeeds == every (_, row) in docket {
@@ -181,14 +186,14 @@ fn cases_of(docket: [(Int, DocketRow)], known_zones: Map<Text, Frozen<Zone>>) ->
   // others.
   claim if succeeds {
     every (_, row) in docket {
-      result.get(row.case) is some(case) and known_zones.get(row.zone) == case.zone
+      result.get(row.case) is some(draft) and known_zones.get(row.zone) == draft.zone
     }
   }
 
   claim if succeeds {
-    every number, case in result {
-      case.has_no_filings() and every owed: Deadline {
-        case.deadlines.count_of(owed) == times_listed(docket, number, owed)
+    every number, draft in result {
+      draft.has_no_filings() and every owed: Deadline {
+        draft.owed.count_of(owed) == times_listed(docket, number, owed)
       }
     }
   }
@@ -243,6 +248,23 @@ fn cases_of(docket: [(Int, DocketRow)], known_zones: Map<Text, Frozen<Zone>>) ->
     invariant every i in 0..at { docket[i].1.opens_in_turn(docket) }
 
     check_opens(line, row, drafts[row.case].owed)
+  }
+
+  drafts
+}
+
+pub fn cases_of(drafts: Map<Text, Draft>) -> Map<Text, Case> {
+  proved require every _, draft in drafts { draft.has_no_filings() }
+
+  // Each draft becomes one case, with the same zone and deadlines, and there are no others.
+  claim every number: Text { result.has(number) == drafts.has(number) }
+  claim every number, case in result {
+    case.zone == drafts[number].zone
+      and case.has_no_filings()
+      and case.is_up_to_date()
+      and every owed: Deadline {
+        case.deadlines.count_of(owed) == drafts[number].owed.count_of(owed)
+      }
   }
 
   Map.of_pairs(drafts.map((number, draft) => (copy number, Case(draft.zone, draft.owed))))

@@ -56,7 +56,7 @@ test zones_refusal {
 test "a docket may be a spreadsheet's export, with its rows and columns in any order" {
   docket = "\u{feff}due,case,note,document,zone\r\n2027-04-01,1,,\"Brief, Opening\",Guam\r\n"
     + ",,,,\r\n\r\n2027-03-01, 1 ,urgent,Answer,Guam\r\n"
-  by_number = parse_docket(docket, parse_zones(zone_table))
+  by_number = cases_of(parse_docket(docket, parse_zones(zone_table)))
   expect by_number.keys() == ["1"]
   expect by_number["1"].deadlines == [
     cases.Deadline { document: "Answer", due: date("2027-03-01") },
@@ -85,7 +85,7 @@ test "opens may be blank or spaced like any other column, but not repeated" {
   zones = parse_zones(zone_table)
   docket = " opens ,case,zone,document,due\n 2027-02-01 ,1,Guam,A,2027-03-01\n"
     + " ,1,Guam,B,2027-03-01\n\"\",1,Guam,C,2027-03-01\n"
-  expect parse_docket(docket, zones)["1"].deadlines.map(deadline => deadline.opens)
+  expect cases_of(parse_docket(docket, zones))["1"].deadlines.map(deadline => deadline.opens)
     == [date("2027-02-01"), none, none]
   expect refusal(() => {
     _ = parse_docket("case,zone,document,due,opens,opens", zones)
