@@ -142,6 +142,17 @@ spec fn DocketRow.opens_in_turn(self, docket: [(Int, DocketRow)]) -> Bool {
   }
 }
 
+// Fails unless the rule table covers the days from `first` to `last`.
+pub fn check_covered(line: Int, zone_name: Str, zone: Zone, first: Date, last: Date) {
+  if not zone.covers(last) {
+    fail BadLine { line, message: "the rule table for {zone_name} ends before {last} does" }
+  }
+
+  if zone.begins_too_late_for(first) {
+    fail BadLine { line, message: "the rule table begins too late for {first} in {zone_name}" }
+  }
+}
+
 // `owed` has all of the case's deadlines. A row mustn't open while an earlier one can still be met,
 // or it would take that one's timely filings.
 fn check_opens(line: Int, row: DocketRow, owed: [Deadline]) {
@@ -219,14 +230,7 @@ fn drafts_of(docket: [(Int, DocketRow)], known_zones: Map<Text, Frozen<Zone>>) -
 
     zone = known_zones.get(row.zone)
       else fail BadLine { line, message: "the rule table has no zone {row.zone}" }
-    if not zone.covers(row.due) {
-      fail BadLine { line, message: "the rule table for {row.zone} ends before {row.due} does" }
-    }
-
-    earliest = min(row.opens else row.due, row.due)
-    if zone.begins_too_late_for(earliest) {
-      fail BadLine { line, message: "the rule table begins too late for {earliest} in {row.zone}" }
-    }
+    check_covered(line, row.zone, zone, min(row.opens else row.due, row.due), row.due)
 
     edit draft = drafts.get_or_insert(row.case, Draft { zone_name: row.zone, zone })
     if draft.zone_name != row.zone {

@@ -1,0 +1,79 @@
+// The rule table covers the due dates from January 1 to December 30.
+const zone_table = "zone,offset,from,until\nUTC,+00:00,2027-01-01T00:00:00Z,2028-01-01T00:00:00Z"
+const docket = """
+  case,zone,document,due,opens
+  1,UTC,Report,2027-01-31,
+  1,UTC,Report,2027-02-28,2027-02-15
+  1,UTC,Brief,2027-03-01,
+  2,UTC,Report,2027-01-31,
+  """
+
+fn sample_drafts() -> Map<Text, Draft> {
+  tables.parse_docket(docket, tables.parse_zones(zone_table))
+}
+
+fn file_of(lines: [Text]) -> Text {
+  "case,document,due,order,entered,new_due\n" + lines.join("\n")
+}
+
+// Returns the line and the message with which the orders are refused.
+fn file_refusal(contents: Str) -> Text {
+  _ = parse_orders(contents, sample_drafts()) catch e { return "{e.line}: {e.message}" }
+  "taken"
+}
+
+test file_refusal {
+  ""                                        => "1: the file is empty"
+  "case,document,due,order,entered"         => "1: expected a header with the columns case,document,due,order,entered,new_due"
+  "case,document,due,order,entered,new_due" => "taken"
+  "new_due,entered,judge,order,due,document,case\r\n\r\n ,2027-02-01,Lee, vacated ,2027-03-01,Brief,1" => "taken"
+}
+
+fn refusal(lines: [Text]) -> Text { file_refusal(file_of(lines)) }
+
+test refusal {
+  ["1,Brief,2027-03-01,vacated,,"]                      => "2: entered: must be a date, such as 2026-01-02"
+  ["1,Brief,2027-03-01,moved,2027-02-01,soon"]          => "2: new_due: must be a date, such as 2026-01-02"
+  ["1,Brief,2027-03-01,Vacated,2027-02-01,"]            => "2: order: expected moved, vacated or accepted"
+  ["1,Brief,2027-03-01,moved,2027-02-01,"]              => "2: new_due: a move needs one"
+  ["1,Brief,2027-03-01,vacated,2027-02-01,2027-03-02"]  => "2: new_due: has to be blank, unless the order is a move"
+  ["1,Brief,2027-03-01,accepted,2027-02-01,2027-03-02"] => "2: new_due: has to be blank, unless the order is a move"
+  ["3,Brief,2027-03-01,vacated,2027-02-01,"]            => "2: the docket has no Brief due on 2027-03-01 in case 3"
+  ["2,Brief,2027-03-01,vacated,2027-02-01,"]            => "2: the docket has no Brief due on 2027-03-01 in case 2"
+  ["1,Brief,2027-01-31,vacated,2027-02-01,"]            => "2: the docket has no Brief due on 2027-01-31 in case 1"
+}
+
+// Each order is for January's report in case 1, and is given as `order,entered,new_due`.
+fn january_refusal(orders: [Str]) -> Text {
+  refusal(orders.map(order => "1,Report,2027-01-31,{order}"))
+}
+
+test january_refusal {
+  ["vacated,2027-01-05,", "accepted,2027-01-06,", "vacated,2027-01-05,"] => "4: another order for this deadline was entered on 2027-01-05"
+  ["moved,2027-01-05,2027-03-01", "moved,2027-01-05,2027-02-01"] => "3: another order for this deadline was entered on 2027-01-05"
+  ["moved,2027-01-05,2027-02-14"]                                => "taken"
+  ["moved,2027-01-05,2027-02-15"]                                => "2: new_due: has to be before 2027-02-15, when a later Report opens"
+  ["moved,2027-01-06,2027-02-14", "moved,2027-01-05,9999-12-31"] => "taken"
+  ["vacated,2027-01-06,", "moved,2027-01-05,2027-02-15"]         => "3: new_due: has to be before 2027-02-15, when a later Report opens"
+  ["moved,1990-01-01,2027-01-01"]                                => "taken"
+  ["moved,2027-01-05,2026-12-31"]                                => "2: the rule table begins too late for 2026-12-31 in UTC"
+  ["moved,2027-01-05,2027-12-31"]                                => "2: the rule table for UTC ends before 2027-12-31 does"
+  ["vacated,2027-01-01,", "accepted,2027-12-30,"]                => "taken"
+  ["accepted,2026-12-31,"]                                       => "2: the rule table begins too late for 2026-12-31 in UTC"
+  ["vacated,2027-01-05,", "vacated,2027-12-31,"]                 => "3: the rule table for UTC ends before 2027-12-31 does"
+}
+
+test "a deadline can be moved to the day when it opens, and no earlier" {
+  expect refusal(["1,Report,2027-02-28,moved,2027-02-01,2027-02-15"]) == "taken"
+  expect refusal(["1,Report,2027-02-28,moved,2027-02-01,2027-02-14"])
+    == "2: new_due: can't be before 2027-02-15, when this deadline opens"
+}
+
+test "orders of one day for other deadlines don't clash, and nor does another's opens" {
+  expect refusal([
+    "1,Report,2027-01-31,vacated,2027-01-05,",
+    "1,Report,2027-02-28,vacated,2027-01-05,",
+    "1,Brief,2027-03-01,moved,2027-01-05,2027-02-20",
+    "2,Report,2027-01-31,moved,2027-01-05,2027-02-20",
+  ]) == "taken"
+}
