@@ -94,3 +94,31 @@ fn check_move(line: Int, draft: Draft, target: Target, new_due: Date) {
     }
   }
 }
+
+// An order is matched to the docket's own dates, so no move can bring a deadline under another's.
+pub fn apply(edit drafts: Map<Text, Draft>, orders: [Order]) {
+  by_target = orders.group_by(order => order.target)
+  for case, edit draft in drafts {
+    for edit deadline in draft.owed {
+      target = Target { case, document: deadline.document, due: deadline.due }
+      if by_target.get(target) is some(own) { deadline = amended(deadline, own) }
+    }
+  }
+}
+
+// The deadline after its own orders, which may be listed in any order.
+fn amended(listed: Deadline, own: [Order]) -> Deadline {
+  var deadline = copy listed
+  for order in own.sorted_by(order => order.entered) {
+    match order.ruling {
+      :moved(new_due) => {
+        deadline.due = new_due
+        deadline.vacated_on = none
+      }
+      :vacated => deadline.vacated_on = deadline.vacated_on else order.entered
+      :accepted => deadline.accepted_on = order.entered
+    }
+  }
+
+  deadline
+}

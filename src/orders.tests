@@ -1,3 +1,5 @@
+import ./samples { date }
+
 // The rule table covers the due dates from January 1 to December 30.
 const zone_table = "zone,offset,from,until\nUTC,+00:00,2027-01-01T00:00:00Z,2028-01-01T00:00:00Z"
 const docket = """
@@ -76,4 +78,49 @@ test "orders of one day for other deadlines don't clash, and nor does another's 
     "1,Brief,2027-03-01,moved,2027-01-05,2027-02-20",
     "2,Report,2027-01-31,moved,2027-01-05,2027-02-20",
   ]) == "taken"
+}
+
+fn drafts_after(lines: [Text]) -> Map<Text, Draft> {
+  var drafts = sample_drafts()
+  apply(edit drafts, parse_orders(file_of(lines), drafts))
+  drafts
+}
+
+// Each order is for the brief, and is given as `order,entered,new_due`.
+fn brief_after(orders: [Str]) -> Text {
+  lines = orders.map(order => "1,Brief,2027-03-01,{order}")
+  drafts = drafts_after(lines)
+  expect drafts_after(lines.reversed()) == drafts
+
+  brief = drafts["1"].owed[2]
+  "due {brief.due}"
+    + (brief.vacated_on.map(day => ", vacated {day}") else "")
+    + (brief.accepted_on.map(day => ", accepted {day}") else "")
+}
+
+test brief_after {
+  [] => "due 2027-03-01"
+  ["moved,2027-02-01,2027-04-01", "moved,2027-02-02,2027-02-20"] => "due 2027-02-20"
+  ["vacated,2027-02-01,", "vacated,2027-02-02,"] => "due 2027-03-01, vacated 2027-02-01"
+  ["vacated,2027-02-01,", "moved,2027-02-02,2027-03-01"] => "due 2027-03-01"
+  ["vacated,2027-02-01,", "moved,2027-02-02,2027-04-01", "vacated,2027-02-03,"] => "due 2027-04-01, vacated 2027-02-03"
+  ["accepted,2027-03-05,", "accepted,2027-03-09,"] => "due 2027-03-01, accepted 2027-03-09"
+  ["accepted,2027-03-05,", "moved,2027-03-06,2027-03-02"] => "due 2027-03-02, accepted 2027-03-05"
+  ["vacated,2027-03-05,", "accepted,2027-03-06,"] => "due 2027-03-01, vacated 2027-03-05, accepted 2027-03-06"
+}
+
+test "an order doesn't touch a deadline that was moved to the date that it names" {
+  var drafts = tables.parse_docket(
+    "case,zone,document,due\n1,UTC,Report,2027-01-31\n1,UTC,Report,2027-02-28",
+    tables.parse_zones(zone_table),
+  )
+  file = file_of([
+    "1,Report,2027-01-31,moved,2027-01-05,2027-02-28",
+    "1,Report,2027-02-28,vacated,2027-01-06,",
+  ])
+  apply(edit drafts, parse_orders(file, drafts))
+  expect drafts["1"].owed == [
+    Deadline { document: "Report", due: date("2027-02-28") },
+    Deadline { document: "Report", due: date("2027-02-28"), vacated_on: date("2027-01-06") },
+  ]
 }
