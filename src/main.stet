@@ -1,4 +1,4 @@
-// ledger --zones FILE --docket FILE [--now TIME] [--every DURATION] FEED...
+// ledger --zones FILE --docket FILE [--orders FILE] [--now TIME] [--every DURATION] FEED...
 import cli
 import io
 import system
@@ -6,6 +6,7 @@ import tasks
 import time { Timestamp }
 import ./docket { Docket, SharedDocket }
 import ./feeds { ProblemList, Problems }
+import ./orders { Order }
 import ./report
 import ./rows { BadLine }
 import ./tables
@@ -20,6 +21,7 @@ type Interval = Duration where it > 0s, "has to be longer than 0s"
 data Options {
   zones: cli.File,      // the rule table, with the columns zone,offset,until[,from]
   docket: cli.File,     // the deadlines, with the columns case,zone,document,due[,opens]
+  orders: cli.File?,    // court orders, with the columns case,document,due,order,entered,new_due
   now: Timestamp?,      // judge deadlines that have no filing at this time, not the present
   interval: Interval?,  // also print the ledger this often, such as 10m, while feeds are open
   feeds: Feeds,         // files or pipes of receipts, with the columns case,document,filed_at
@@ -38,16 +40,20 @@ fn read_table<T: Owned>(file: cli.File, parse: fn([u8]) -> T fails BadLine) -> T
   }
 }
 
-fn read_docket(options: Options) -> Docket {
+// Returns the docket with the orders applied, and the orders if a file of them was given.
+fn read_docket(options: Options) -> (Docket, List<Order>?) {
   zones = read_table(options.zones, tables.parse_zones)
-  drafts = read_table(options.docket, contents => tables.parse_docket(contents, zones))
-  Docket(tables.cases_of(drafts))
+  var drafts = read_table(options.docket, contents => tables.parse_docket(contents, zones))
+  file = options.orders else return (Docket(tables.cases_of(drafts)), none)
+  court_orders = read_table(file, contents => orders.parse_orders(contents, drafts))
+  orders.apply(edit drafts, court_orders)
+  (Docket(tables.cases_of(drafts)), court_orders)
 }
 
 // Ends the program if the output fails, since there's then no point in reading the feeds.
-fn print_ledger(options: Options, ending: Str) {
+fn print_ledger(options: Options, court_orders: List<Order>?, ending: Str) {
   now = options.now.map(given => given.moment()) else Clock.now()
-  ledger = report.ledger(docket.snapshot(), Problems.all(), now)
+  ledger = report.ledger(docket.snapshot(), court_orders, Problems.all(), now)
 
   // The end of the feeds cancels `print_now_and_then`, and mustn't cut its ledger short.
   tasks.uncanceled(forever, () => io.write_stdout(ledger + ending)) catch e {
@@ -55,20 +61,25 @@ fn print_ledger(options: Options, ending: Str) {
   }
 }
 
-fn print_now_and_then(options: Options) {
-  while tasks.sleep(options.interval else forever) is :woke { print_ledger(options, ending: "\n") }
+fn print_now_and_then(options: Options, court_orders: List<Order>?) {
+  while tasks.sleep(options.interval else forever) is :woke {
+    print_ledger(options, court_orders, ending: "\n")
+  }
 }
 
 fn main() -> u8 {
   options = cli.read<Options>("ledger") catch e { return cli.report(e) }
-  start = read_docket(options) catch e {
+  (start, court_orders) = read_docket(options) catch e {
     return io.report(2, "ledger: {system.unquoted_line(e.message)}")
   }
 
   with SharedDocket = start, Problems = ProblemList() {
     paths = options.feeds.map(feed => feed.path())
-    tasks.cancel_when(() => feeds.ingest_all(paths), () => print_now_and_then(options))
-    print_ledger(options, ending: "")
+    tasks.cancel_when(
+      () => feeds.ingest_all(paths),
+      () => print_now_and_then(options, court_orders),
+    )
+    print_ledger(options, court_orders, ending: "")
     if Problems.all().is_empty() { return 0 }
     io.report(1, "ledger: some input couldn't be read, so receipts may be missing")
   }

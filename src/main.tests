@@ -521,3 +521,75 @@ test "a feed that's empty, or may end in half a name, is listed" with scenarios 
       }
   })
 }
+
+fn run_with_orders(now: Str, feed_names: Str) -> CommandResult {
+  write_file("zones.csv", new_york_rules)
+  run_at(now, "--orders orders.csv {feed_names}")
+}
+
+test "the latest move decides, and deadlines that it puts on one day keep the docket's order"
+    with scenarios {
+  with_samples(() => {
+    write_file(
+      "docket.csv",
+      """
+        case,zone,document,due
+        cv-1,NY,Answer,2027-02-26
+        cv-1,NY,Disclosures,2027-03-10
+        cv-2,NY,Answer,2027-02-26
+        cv-2,NY,Reply,2027-04-20
+        cv-2,NY,Brief,2027-04-05
+
+        """,
+    )
+    write_file(
+      "orders.csv",
+      """
+        case,document,due,order,entered,new_due
+        cv-1,Answer,2027-02-26,moved,2027-03-03,2027-03-14
+        cv-2,Reply,2027-04-20,moved,2027-03-01,2027-04-05
+        cv-1,Answer,2027-02-26,moved,2027-02-20,2027-03-05
+        cv-2,Answer,2027-02-26,moved,2027-02-20,2027-03-14
+
+        """,
+    )
+    write_file(
+      "a.csv",
+      """
+        case,document,filed_at
+        cv-1,Answer,2027-03-15T03:59:59Z
+        cv-1,Disclosures,2027-03-09T15:00:00Z
+
+        """,
+    )
+    write_file("b.csv", "case,document,filed_at\ncv-2,Answer,2027-03-15T04:00:00Z\n")
+    expect run_with_orders("2027-03-16T12:00:00Z", "a.csv b.csv") == CommandResult {
+      stdout: """
+        Ledger at 2027-03-16T12:00:00Z
+        Deadlines: 2 met, 1 missed, 2 pending, 0 accepted, 0 vacated. Receipts: 0 unmatched, 0 repeated.
+
+        Deadlines
+        CASE  DOCUMENT     DUE         STATUS   FILED
+        cv-1  Disclosures  2027-03-10  met      2027-03-09T10:00:00-05:00
+        cv-1  Answer       2027-03-14  met      2027-03-14T23:59:59-04:00
+        cv-2  Answer       2027-03-14  missed   2027-03-15T00:00:00-04:00
+        cv-2  Reply        2027-04-05  pending
+        cv-2  Brief        2027-04-05  pending
+
+        Next deadlines
+        CASE  DOCUMENT   DUE         STATUS
+        cv-1  (all met)
+        cv-2  Answer     2027-03-14  missed
+        cv-2  Reply      2027-04-05  pending
+
+        Orders
+        CASE  DOCUMENT  DUE         ENTERED     ORDER
+        cv-1  Answer    2027-02-26  2027-02-20  moved to 2027-03-05
+        cv-1  Answer    2027-02-26  2027-03-03  moved to 2027-03-14
+        cv-2  Answer    2027-02-26  2027-02-20  moved to 2027-03-14
+        cv-2  Reply     2027-04-20  2027-03-01  moved to 2027-04-05
+
+        """,
+    }
+  })
+}

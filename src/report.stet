@@ -4,6 +4,7 @@ import unicode
 import ./cases { Case, Deadline, Status }
 import ./docket { Receipt, Snapshot }
 import ./feeds { Problem }
+import ./orders { Order }
 import ./zones { Zone }
 
 type Row = List<Text>
@@ -104,6 +105,20 @@ fn next_section(by_number: Map<Text, Case>, now: Moment) -> Text {
   section("Next deadlines", ["CASE", "DOCUMENT", "DUE", "STATUS"], rows)
 }
 
+fn order_row(order: Order) -> Row {
+  ruling: Text = match order.ruling {
+    :moved(new_due) => "moved to {new_due}"
+    :vacated => "vacated"
+    :accepted => "accepted"
+  }
+
+  [order.target.case, order.target.document, "{order.target.due}", "{order.entered}", ruling]
+}
+
+fn orders_section(orders: [Order]) -> Text {
+  section("Orders", ["CASE", "DOCUMENT", "DUE", "ENTERED", "ORDER"], orders.map(order_row).sorted())
+}
+
 fn unmatched_reason(by_number: Map<Text, Case>, receipt: Receipt) -> Text {
   case = by_number.get(receipt.case_number) else return "unknown case"
   is_owed = case.deadlines.any(deadline => deadline.document == receipt.document)
@@ -135,22 +150,25 @@ fn problems_section(problems: [Problem]) -> Text {
   section("Input that couldn't be read", ["WHERE", "PROBLEM"], rows)
 }
 
-fn totals(snapshot: Snapshot, now: Moment) -> Text {
+fn totals(snapshot: Snapshot, has_orders: Bool, now: Moment) -> Text {
   var counts = [0; 5]
   for _, case in snapshot.cases {
     for deadline in case.deadlines { counts[Int(deadline.status(case.zone, now))] += 1 }
   }
 
-  by_status = Status.all[..3].map(status => "{counts[Int(status)]} {status.name}").join(", ")
+  shown = Status.all.filter(status => has_orders or status is not :accepted | :vacated)
+  by_status = shown.map(status => "{counts[Int(status)]} {status.name}").join(", ")
   "Deadlines: {by_status}. Receipts: {snapshot.unmatched.size} unmatched, {snapshot.repeat_count} repeated.\n"
 }
 
-// What feeds added is sorted, so that the ledger doesn't show which of them ran first.
-pub fn ledger(snapshot: Snapshot, problems: [Problem], now: Moment) -> Text {
+// What feeds added is sorted, so that the ledger doesn't show which of them ran first. `orders`
+// is none if no file of them was given.
+pub fn ledger(snapshot: Snapshot, orders: List<Order>?, problems: [Problem], now: Moment) -> Text {
   "Ledger at {Timestamp.of(now.round_down(1s))}\n"
-    + totals(snapshot, now)
+    + totals(snapshot, orders is not none, now)
     + deadlines_section(snapshot.cases, now)
     + next_section(snapshot.cases, now)
+    + (orders.map(given => orders_section(given)) else "")
     + unmatched_section(snapshot)
     + problems_section(problems)
 }
