@@ -25,16 +25,22 @@ test "the README's example, with the feeds in either order" with scenarios {
   })
 }
 
-fn run_night(night: Night, zones_file: Str = model.zones_file()) -> CommandResult {
+fn run_night(
+  night: Night,
+  zones_file: Str = model.zones_file(),
+  orders: List<model.Order>? = none,
+) -> CommandResult {
   write_file("zones.csv", zones_file)
   write_file("docket.csv", night.docket_file())
   write_file("first", night.feed_file(is_first: true))
   write_file("second", night.feed_file(is_first: false))
-  run_at(night.now_text(), "first second")
+  given = orders else return run_at(night.now_text(), "first second")
+  write_file("orders.csv", night.orders_file(given))
+  run_at(night.now_text(), "--orders orders.csv first second")
 }
 
-fn ledger_lines(night: Night) -> List<Text> {
-  result = run_night(night)
+fn ledger_lines(night: Night, orders: List<model.Order>? = none) -> List<Text> {
+  result = run_night(night, orders: orders)
   expect result.exit_code == 0
   result.stdout.lines().map(line => line.words().list().join(" "))
 }
@@ -52,6 +58,41 @@ test "any docket's ledger is the model's, with the receipts in either order" (ni
 test "whenever deadlines open, a filing answers only one that it belongs to" (night: Night)
     with scenarios {
   with_samples(() => expect_ledger_is_the_models(night.without_impossible_rows()))
+}
+
+test "any orders give the model's ledger, with them and the receipts in either order" (
+  drawn: Night,
+  drawn_orders: List<model.Order>,
+) with scenarios {
+  with_samples(() => {
+    for night in [drawn.without_opens(), drawn.without_impossible_rows()] {
+      orders = night.possible_orders(drawn_orders)
+      backward = Night { ..night, filings: night.filings.reversed() }
+      expect ledger_lines(night, orders) == night.ledger(orders)
+      expect ledger_lines(backward, orders.reversed()) == night.ledger(orders)
+    }
+  })
+}
+
+test "orders are refused just if the model's are, and at the same line" (
+  drawn: Night,
+  orders: List<model.Order>,
+) with scenarios {
+  night = drawn.without_impossible_rows()
+  if night.docket.is_empty() { return }
+  with_samples(() => {
+    // A repeated day is refused first, so each of the shorter files gives the moves a chance.
+    for count in 1..=min(orders.size, 5) {
+      some_orders = copy orders[..count]
+      result = run_night(night, orders: some_orders)
+      if night.refused_order_line(some_orders) is some(line) {
+        expect result.exit_code == 2 and result.stdout == ""
+        expect result.stderr.starts_with("ledger: orders.csv:{line}: ")
+      } else {
+        expect result.exit_code == 0
+      }
+    }
+  })
 }
 
 test "a docket is refused just if the model's is, and at the same line" (night: Night)
@@ -912,5 +953,26 @@ test "a deadline can't be moved to the day when a later one opens" with scenario
       exit_code: 2,
       stderr: "ledger: orders.csv:2: new_due: has to be before 2027-02-15, when a later Report opens\n",
     }
+  })
+}
+
+test "a move can't mend a docket that's refused by itself" with scenarios {
+  with_samples(() => {
+    write_file("docket.csv", "case,zone,document,due,opens\n1,NY,Answer,2027-01-20,2027-01-21\n")
+    write_file(
+      "orders.csv",
+      "case,document,due,order,entered,new_due\n1,Answer,2027-01-20,moved,2027-01-05,2027-02-01\n",
+    )
+    expect run_with_orders("2027-03-01T12:00:00Z", "east.csv") == CommandResult {
+      exit_code: 2,
+      stderr: "ledger: docket.csv:2: this opens on 2027-01-21, after it's due on 2027-01-20\n",
+    }
+  })
+}
+
+test "a file of orders that's missing gives no ledger" with scenarios {
+  with_samples(() => {
+    expect run_command("{tables_given} --orders gone east.csv")
+      == CommandResult { exit_code: 2, stderr: "ledger: gone: no such file or folder\n" }
   })
 }

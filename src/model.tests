@@ -25,6 +25,13 @@ pub data Filing { case: CaseName, document: Document, at: Time, is_in_first_feed
 
 pub data Night { courts: [Court; 2], docket: List<Owed>, filings: List<Filing>, now: Time }
 
+pub type Ruling = moved(Day) | vacated | accepted
+pub type OrderDay = Int where 0 <= it <= 3
+pub type RowNumber = Int where 0 <= it <= 5
+
+// An order names a row of the docket, counting on from the top again if there are too few.
+pub data Order { row: RowNumber, entered: OrderDay, ruling: Ruling }
+
 data Receipt { case: CaseName, document: Document, at: Int }
 
 fn Time.seconds(self, court: Court) -> Int {
@@ -45,7 +52,7 @@ fn Court.clock(self, at: Int) -> Text {
 
 fn utc(at: Int) -> Text { "{Timestamp.of(Moment.from_seconds(at))}" }
 
-fn date(day: Day) -> Text { "2027-03-{13 + day}" }
+fn date(day: Int) -> Text { "2027-03-{13 + day}" }
 
 // A blank is earlier than any date.
 fn Owed.first_day(self) -> Int {
@@ -79,6 +86,67 @@ pub fn Night.without_impossible_rows(self) -> Night {
   }
 
   Night { ..self, docket }
+}
+
+fn Night.named_by(self, order: Order) -> Owed { @docket[order.row % @docket.size] }
+
+fn Night.orders_for(self, owed: Owed, orders: [Order]) -> List<Order> {
+  orders.filter(order => Owed { ..@named_by(order), opens: owed.opens } == owed)
+}
+
+fn Night.last_move(self, owed: Owed, orders: [Order]) -> Order? {
+  @orders_for(owed, orders)
+    .filter(order => order.ruling is :moved(_))
+    .sorted_by(order => order.entered)
+    .last()
+}
+
+fn Night.moved_due(self, owed: Owed, orders: [Order]) -> Day {
+  if @last_move(owed, orders)?.ruling is some(:moved(day)) { day } else { owed.due }
+}
+
+// The day of the first order that vacates the deadline, and that no later one undoes by a move.
+fn Night.vacated_on(self, owed: Owed, orders: [Order]) -> OrderDay? {
+  moved_on = @last_move(owed, orders).map(order => Int(order.entered)) else -1
+  @orders_for(owed, orders)
+    .filter(order => order.ruling is :vacated and order.entered > moved_on)
+    .map(order => order.entered)
+    .min()
+}
+
+// Whether the docket would be refused, if it had the dates as moved.
+fn Night.is_impossible_after(self, orders: [Order]) -> Bool {
+  moved = @docket.map(owed => Owed { ..owed, due: @moved_due(owed, orders) })
+  moved.any(owed => owed.is_impossible(moved))
+}
+
+// The line of the orders' file that gets it refused: the first that repeats a deadline's day, or
+// else the first move that's final and doesn't fit.
+pub fn Night.refused_order_line(self, orders: [Order]) -> Int? {
+  for at, order in orders {
+    if @orders_for(@named_by(order), orders[..at]).any(other => other.entered == order.entered) {
+      return at + 2
+    }
+  }
+
+  if not @is_impossible_after(orders) { return none }
+  at = orders.find_where(order => {
+    @last_move(@named_by(order), orders) == order and @is_impossible_after([order])
+  }) else panic("some move is to blame")
+
+  at + 2
+}
+
+// Leaves out each order that would get the file refused.
+pub fn Night.possible_orders(self, drawn: [Order]) -> List<Order> {
+  var orders = List<Order>()
+  for order in drawn {
+    if not @docket.is_empty() and @refused_order_line(orders + [order]) is none {
+      orders.push(order)
+    }
+  }
+
+  orders
 }
 
 fn Night.court(self, case: CaseName) -> Court { @courts[Int(case)] }
@@ -135,6 +203,22 @@ pub fn Night.docket_file(self) -> Text {
       .join("")
 }
 
+pub fn Night.orders_file(self, orders: [Order]) -> Text {
+  var file = "case,document,due,order,entered,new_due\n"
+  for order in orders {
+    owed = @named_by(order)
+    entered = date(order.entered)
+    file.add("{owed.case.name},{owed.document.name},{date(owed.due)},")
+    file.add(match order.ruling {
+      :moved(day) => "moved,{entered},{date(day)}\n"
+      :vacated => "vacated,{entered},\n"
+      :accepted => "accepted,{entered},\n"
+    })
+  }
+
+  file
+}
+
 pub fn Night.feed_file(self, is_first: Bool) -> Text {
   "case,document,filed_at\n"
     + @filings
@@ -157,28 +241,51 @@ fn Night.owners(self, receipt: Receipt) -> List<Owed> {
   open.filter(each => open.all(other => other.first_day() <= each.first_day()))
 }
 
-// Takes the case's receipts out of `left`, and returns its deadlines as (row, status, filing time).
-fn Night.judge(self, case: CaseName, edit left: List<Receipt>) -> List<(Text, Text, Text)> {
+data Verdict { owed: Owed, row: Text, status: Text, filed: Text }
+
+// Takes the case's receipts out of `left`, and judges its deadlines.
+fn Night.judge(self, case: CaseName, orders: [Order], edit left: List<Receipt>) -> List<Verdict> {
   court = @court(case)
-  var judged = List<(Text, Text, Text)>()
-  for owed in @docket.filter(each => each.case == case).sorted_by(each => each.due) {
-    row = "{case.name} {owed.document.name} {date(owed.due)}"
-    if left.find_where(each => @owners(each).has(owed)) is some(found) {
-      at = left.remove(found).at
-      judged.push((row, if court.day(at) <= owed.due { "met" } else { "missed" }, court.clock(at)))
+  var judged = List<Verdict>()
+  for owed in @docket
+      .filter(each => each.case == case)
+      .sorted_by(each => @moved_due(each, orders)) {
+    due = @moved_due(owed, orders)
+    vacated_on = @vacated_on(owed, orders)
+    found = left.find_where(each => {
+      @owners(each).has(owed) and not (vacated_on is some(day) and court.day(each.at) > day)
+    })
+
+    filed_at = if found is some(at) { some(left.remove(at).at) } else { none }
+    status = if filed_at is some(at) and court.day(at) <= due {
+      "met"
+    } else if filed_at is some(at)
+        and @orders_for(owed, orders)
+          .any(order => order.ruling is :accepted and court.day(at) <= order.entered) {
+      "accepted"
+    } else if vacated_on is not none {
+      "vacated"
+    } else if filed_at is none and court.day(@now.seconds(@courts[0])) <= due {
+      "pending"
     } else {
-      is_pending = court.day(@now.seconds(@courts[0])) <= owed.due
-      judged.push((row, if is_pending { "pending" } else { "missed" }, ""))
+      "missed"
     }
+
+    row = "{case.name} {owed.document.name} {date(due)} {status}"
+    judged.push(Verdict { owed, row, status, filed: filed_at.map(at => court.clock(at)) else "" })
   }
 
   judged
 }
 
-fn Night.unmatched_line(self, receipt: Receipt) -> Text {
+fn Night.unmatched_line(self, receipt: Receipt, all: [Verdict]) -> Text {
   owed = @docket.filter(each => each.case == receipt.case)
   reason = if owed.is_empty() {
     "unknown case"
+  } else if all.any(
+    each => each.status == "vacated" and each.filed == "" and @owners(receipt).has(each.owed)
+  ) {
+    "vacated"
   } else if owed.any(each => each.document == receipt.document) {
     if @owners(receipt).is_empty() { "too early" } else { "already filed" }
   } else {
@@ -188,19 +295,31 @@ fn Night.unmatched_line(self, receipt: Receipt) -> Text {
   "{utc(receipt.at)} {reason} {receipt.case.name}, {receipt.document.name}"
 }
 
+fn Night.order_line(self, order: Order) -> Text {
+  owed = @named_by(order)
+  "{owed.case.name} {owed.document.name} {date(owed.due)} {date(order.entered)} "
+    + match order.ruling {
+      :moved(day) => "moved to {date(day)}"
+      :vacated => "vacated"
+      :accepted => "accepted"
+    }
+}
+
 fn section(title: Str, header: Str, lines: List<Text>) -> List<Text> {
   if lines.is_empty() { [] } else { ["", copy title, copy header] + lines }
 }
 
 // The ledger's lines, with one space between cells.
-pub fn Night.ledger(self) -> List<Text> {
+pub fn Night.ledger(self, given: List<Order>? = none) -> List<Text> {
   distinct = Set.of(@filings.map(filing => @receipt(filing))).keys()
   var left = distinct.sorted_by(each => (@court(each.case).day(each.at), each.at))
-  var all = List<(Text, Text, Text)>(), next = List<Text>()
+  orders = given else []
+  var all = List<Verdict>(), next = List<Text>()
   for case in Set.of(@docket.map(owed => owed.case)) {
-    judged = @judge(case, edit left)
-    unmet = judged.filter(each => each.1 != "met").map(each => "{each.0} {each.1}")
-    next.push(unmet.first() else "{case.name} (all met)")
+    judged = @judge(case, orders, edit left)
+    unmet = judged.filter(each => each.status is "missed" | "pending").map(each => each.row)
+    why_none = if judged.all(each => each.status == "met") { "all met" } else { "nothing due" }
+    next.push(unmet.first() else "{case.name} ({why_none})")
     if unmet.first_where(row => row.ends_with("pending")) is some(row)
         and unmet[0].ends_with("missed") {
       next.push(row)
@@ -209,8 +328,9 @@ pub fn Night.ledger(self) -> List<Text> {
     all.append(judged)
   }
 
-  totals =
-    ["met", "missed", "pending"].map(status => "{all.count(each => each.1 == status)} {status}")
+  totals = ["met", "missed", "pending", "accepted", "vacated"].first_items(
+    if given is none { 3 } else { 5 }
+  ).map(status => "{all.count(each => each.status == status)} {status}")
   left.sort_by(each => (each.at, Int(each.case), Int(each.document)))
   repeats = @filings.size - distinct.size
   [
@@ -220,12 +340,17 @@ pub fn Night.ledger(self) -> List<Text> {
     + section(
       "Deadlines",
       "CASE DOCUMENT DUE STATUS FILED",
-      all.map(each => copy "{each.0} {each.1} {each.2}".trim()),
+      all.map(each => copy "{each.row} {each.filed}".trim()),
     )
     + section("Next deadlines", "CASE DOCUMENT DUE STATUS", next)
     + section(
+      "Orders",
+      "CASE DOCUMENT DUE ENTERED ORDER",
+      orders.map(order => @order_line(order)).sorted(),
+    )
+    + section(
       "Receipts that matched nothing",
       "FILED REASON RECEIPT",
-      left.map(each => @unmatched_line(each)),
+      left.map(each => @unmatched_line(each, all)),
     )
 }
