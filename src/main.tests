@@ -74,6 +74,42 @@ test "any orders give the model's ledger, with them and the receipts in either o
   })
 }
 
+// Generated nights seldom put this much on one document.
+test "any two orders for one of two reports give the model's ledger, whenever they're filed"
+    with scenarios {
+  rulings: List<model.Ruling> = [:moved(0), :moved(2), :vacated, :accepted]
+  row = each(0, 1)
+  orders: List<model.Order> = [
+    model.Order { row, entered: 2, ruling: each(rulings) },
+    model.Order { row, entered: 1, ruling: each(rulings) },
+  ]
+
+  // These are 00:00 on March 15 and 16, and the second before the 14th, 15th and 16th.
+  times = [(1, false), (2, false), (0, true), (1, true), (2, true)].map(
+    ((day, is_just_before)) => Time { day, is_by_old_offset: day == 0, is_just_before }
+  )
+  owed = model.Owed { case: :a, document: :report, due: 0, opens: none }
+  with_samples(() => {
+    for first in times {
+      for second in times {
+        night = Night {
+          courts: [:new_york, :new_york],
+          docket: [model.Owed { ..owed, due: 1 }, owed],
+          filings: [first, second].map(at => model.Filing {
+            case: :a,
+            document: :report,
+            at,
+            is_in_first_feed: true,
+          }),
+          now: times[0],
+        }
+
+        expect ledger_lines(night, orders) == night.ledger(orders)
+      }
+    }
+  })
+}
+
 test "orders are refused just if the model's are, and at the same line" (
   drawn: Night,
   orders: List<model.Order>,
