@@ -8,12 +8,19 @@ case's next deadline, and the receipts that matched nothing.
     tmp/main --zones sample/zones.csv --docket sample/docket.csv --now 2027-03-15T12:00:00Z \
       sample/east.csv sample/west.csv
 
-That prints [sample/ledger.txt](sample/ledger.txt).
+That prints [sample/ledger.txt](sample/ledger.txt). To apply court orders that move, vacate or
+excuse a deadline, leave the docket as it is, and add `--orders`:
+
+    tmp/main --zones sample/zones.csv --docket sample/docket.csv --orders sample/orders.csv \
+      --now 2027-03-15T12:00:00Z sample/east.csv sample/west.csv
+
+That prints [sample/ledger_with_orders.txt](sample/ledger_with_orders.txt).
 
 - A deadline with no filing is missed once its day has ended. `--now` sets the time for that, in
   place of the present.
 - A feed may be a named pipe that stays open all night. `--every 10m` prints the ledger so far at
   that interval, as well as at the end.
+- The docket and the orders are read once, at the start. A new order takes a new run.
 - Nothing is saved, so give each run all the feeds that bear on the docket, old and new.
 - If a case owes the same document more than once, give each deadline the day when it `opens`.
 
@@ -24,16 +31,18 @@ Each is CSV in UTF-8, with a header and then one record on each line. See [sampl
 |-|-|-|
 | Rule table | `zone,offset,until`, and optionally `from` | A zone's offsets from UTC, in order, each with the moment when it ends. On a zone's first row, `from` is when that offset began. Leave the last `until` blank if the clocks never change again. |
 | Docket | `case,zone,document,due`, and optionally `opens` | One row for each deadline. `opens` is the first day on which a filing counts for it. A date is refused if it begins before its zone's `from`, or if the rule table doesn't reach 01:00 the next day. |
+| Orders | `case,document,due,order,entered,new_due` | One row for each order. The first three name a deadline as the docket has it, even after a move. `order` is `moved`, `vacated` or `accepted`, and `entered` is its date. Only a move has a `new_due`. |
 | Feed | `case,document,filed_at` | One row for each receipt, with a time such as `2027-03-15T03:59:59Z`. If the last column is `case` or `document`, the last row needs its line ending. |
 
 | Exit code | Meaning |
 |-|-|
 | 0 | All the input was read, whether or not deadlines were missed. |
 | 1 | A feed, or a line of one, couldn't be read, or a feed is empty or may have been cut short. The ledger lists it, and has all the rest. |
-| 2 | The command line, the rule table or the docket is wrong, and there's no ledger. |
+| 2 | The command line, the rule table, the docket or an order is wrong, and there's no ledger. |
 | 3 | The ledger couldn't be written. |
 
-[NOTES.md](NOTES.md) says how early, late and repeated filings are treated.
+[NOTES.md](NOTES.md) says how early, late and repeated filings are treated, and what each kind of
+order does.
 
 ## Limits
 The first four can give a wrong ledger with exit code 0.
@@ -45,8 +54,8 @@ The first four can give a wrong ledger with exit code 0.
 - **Without `from`,** a zone's first offset holds for all earlier times, so a deadline that's older
   than the rule table may be judged by the wrong midnight.
 - **Other cuts can go unseen.** A feed that's cut at the end of a line, or in a last column that's
-  an extra one, looks whole. So does one whose last time is cut from `+05:30` to `+05`. Nor is the
-  docket or the rule table checked for a cut.
+  an extra one, looks whole. So does one whose last time is cut from `+05:30` to `+05`. Nor are the
+  docket, the orders or the rule table checked for a cut.
 - **Stopping a run prints no ledger,** and what was read from a pipe can't be read again. Use
   `--every` to have a recent one, though its ledgers look just like the final one.
 

@@ -4,6 +4,7 @@ import ./model { Night, Time }
 
 const samples = embed "../sample/"
 const sample_ledger: [u8] = embed "../sample/ledger.txt"
+const sample_ledger_with_orders: [u8] = embed "../sample/ledger_with_orders.txt"
 const tables_given = "--zones zones.csv --docket docket.csv"
 const new_york_rules = """
   zone,offset,until
@@ -22,6 +23,13 @@ test "the README's example, with the feeds in either order" with scenarios {
   with_samples(() => {
     result = run_at("2027-03-15T12:00:00Z", each("east.csv west.csv", "west.csv east.csv"))
     expect result == CommandResult { stdout: sample_ledger.utf8_lossy() }
+  })
+}
+
+test "the README's example with orders" with scenarios {
+  with_samples(() => {
+    expect run_at("2027-03-15T12:00:00Z", "--orders orders.csv east.csv west.csv")
+      == CommandResult { stdout: sample_ledger_with_orders.utf8_lossy() }
   })
 }
 
