@@ -3,6 +3,7 @@
 
 The deadlines are on and beside the days when clocks change, and the filings are close to midnight.
 The number of cases is the first argument. Half as many again have deadlines that open.
+The ledger is checked without court orders, and then with about one for each deadline.
 """
 import os
 import random
@@ -56,10 +57,55 @@ def opening_for(owed, document, day):
     return max((opens for each, _, opens in owed if each == document and opens <= day), default=None)
 
 
+def orders_near(due, opens):
+    """Up to three orders, as (entered, order, new_due), from the days around the due date."""
+    orders = []
+    for days in sorted(rng.sample(range(-1, 3), rng.choice([0, 0, 1, 1, 2, 3]))):
+        order = rng.choice(["moved", "vacated", "accepted"])
+        new_due = due if opens == due else due + timedelta(rng.randint(-2, 2))
+        orders.append((due + timedelta(days), order, new_due if order == "moved" else ""))
+    return orders
+
+
+def amended(document, due, opens, orders):
+    vacated = accepted = None
+    for entered, order, new_due in orders:
+        if order == "moved":
+            due, vacated = new_due, None
+        elif order == "vacated":
+            vacated = vacated or entered
+        else:
+            accepted = entered
+    return document, due, opens, vacated, accepted
+
+
+def judge(case, zone, owed, filed, orders):
+    """Returns the case's rows under Deadlines, and how many of its receipts are left over."""
+    left = sorted((moment.astimezone(zone).date(), moment, document) for document, moment in filed)
+    deadlines = [amended(*each, orders.get((case, *each[:2]), [])) for each in owed]
+    rows = []
+    for document, due, opens, vacated, accepted in sorted(deadlines, key=lambda each: each[1]):
+        filing = next((each for each in left if each[2] == document
+                       and opening_for(owed, document, each[0]) == opens
+                       and each[0] <= (vacated or date.max)), None)
+        if filing and filing[0] <= due:
+            status = "met"
+        elif filing and accepted and filing[0] <= accepted:
+            status = "accepted"
+        elif vacated:
+            status = "vacated"
+        else:
+            status = "pending" if not filing and NOW.astimezone(zone).date() <= due else "missed"
+        rows.append([case, document, str(due), status])
+        if filing:
+            left.remove(filing)
+            rows[-1].append(filing[1].astimezone(zone).isoformat())
+    return rows, len(left)
+
+
 rng = random.Random(1)
 table = {name: list(periods(ZoneInfo(name))) for name in ZONES}
-docket, receipts, deadline_rows, next_rows = [], [], [], []
-unmatched = 0
+docket, receipts, cases = [], [], []
 for case in map(str, range(CASES + CASES // 2)):
     zone = ZoneInfo(rng.choice(ZONES))
     changes = [until.astimezone(zone).date() for _, until in table[zone.key][:-1]]
@@ -72,25 +118,7 @@ for case in map(str, range(CASES + CASES // 2)):
     docket += [(case, zone.key, document, due, opens if has_opens else "")
                for document, due, opens in owed]
     receipts += [(case, document, utc(moment)) for document, moment in sorted(filed)]
-
-    left = sorted((moment.astimezone(zone).date(), moment, document) for document, moment in filed)
-    rows = []
-    for document, due, opens in sorted(owed, key=lambda deadline: deadline[1]):
-        filing = next((each for each in left if each[2] == document
-                       and opening_for(owed, document, each[0]) == opens), None)
-        if filing:
-            left.remove(filing)
-            rest = ["met" if filing[0] <= due else "missed", filing[1].astimezone(zone).isoformat()]
-        else:
-            rest = ["pending" if NOW.astimezone(zone).date() <= due else "missed"]
-        rows.append([case, document, str(due), *rest])
-
-    unmatched += len(left)
-    deadline_rows += rows
-    unmet = [row[:4] for row in rows if row[3] != "met"]
-    next_rows += unmet[:1] or [[case, "(all met)"]]
-    if unmet and unmet[0][3] == "missed":
-        next_rows += [row for row in unmet if row[3] == "pending"][:1]
+    cases.append((case, zone, owed, filed))
 
 repeats = rng.sample(receipts, len(receipts) // 2)
 receipts += repeats
@@ -103,12 +131,38 @@ write_csv("zones.csv", "zone,offset,from,until",
           [(name, offset, "" if at else utc(START), utc(until))
            for name in ZONES for at, (offset, until) in enumerate(table[name])])
 
-ledger = subprocess.run(
-    [os.environ["PROGRAM"], "--zones", "zones.csv", "--docket", "docket.csv", "--now", utc(NOW),
-     *feeds], check=True, stdout=subprocess.PIPE, text=True).stdout
-summary, *sections = ledger.split("\n\n")
-printed = [[re.split("  +", line) for line in section.splitlines()[2:]] for section in sections]
-assert summary.endswith(f" {unmatched} unmatched, {len(repeats)} repeated."), summary
-assert printed[0] == deadline_rows
-assert printed[1] == next_rows
-assert len(printed[2]) == unmatched
+
+def check_ledger(orders, *options):
+    """Returns the sections that follow Next deadlines, apart from the unmatched receipts."""
+    deadline_rows, next_rows, unmatched = [], [], 0
+    for case, zone, owed, filed in cases:
+        rows, left_over = judge(case, zone, owed, filed, orders)
+        unmatched += left_over
+        deadline_rows += rows
+        unmet = [row[:4] for row in rows if row[3] in ("missed", "pending")]
+        all_met = all(row[3] == "met" for row in rows)
+        next_rows += unmet[:1] or [[case, "(all met)" if all_met else "(nothing due)"]]
+        if unmet and unmet[0][3] == "missed":
+            next_rows += [row for row in unmet if row[3] == "pending"][:1]
+
+    ledger = subprocess.run(
+        [os.environ["PROGRAM"], "--zones", "zones.csv", "--docket", "docket.csv", "--now", utc(NOW),
+         *options, *feeds], check=True, stdout=subprocess.PIPE, text=True).stdout
+    summary, *sections = ledger.split("\n\n")
+    printed = [[re.split("  +", line) for line in each.splitlines()[2:]] for each in sections]
+    assert summary.endswith(f" {unmatched} unmatched, {len(repeats)} repeated."), summary
+    assert printed[0] == deadline_rows
+    assert printed[1] == next_rows
+    assert len(printed[-1]) == unmatched
+    return printed[2:-1]
+
+
+assert check_ledger({}) == []
+
+orders = {(case, document, due): orders_near(due, opens) for case, _, document, due, opens in docket}
+order_rows = [(*target, *order) for target, own in orders.items() for order in own]
+rng.shuffle(order_rows)
+write_csv("orders.csv", "case,document,due,entered,order,new_due", order_rows)
+assert check_ledger(orders, "--orders", "orders.csv") == [sorted(
+    [case, document, str(due), str(entered), f"moved to {new_due}" if new_due else order]
+    for case, document, due, entered, order, new_due in order_rows)]
