@@ -68,8 +68,10 @@ pub type Case {
   pub readonly deadlines: List<Deadline>,
   pub readonly next: Size = 0,  // A position in `deadlines`, or its size if none is unmet.
   has_opens: Bool,  // If not, a filing needn't search for the deadlines that opened last.
+  has_vacated: Bool,  // If not, a filing that's left over needn't search for a vacated one.
 }
   claim @has_opens == @deadlines.any(deadline => deadline.opens is not none)
+  claim @has_vacated == @deadlines.any(deadline => deadline.vacated_on is not none)
   claim @next <= @deadlines.size
   claim every i in 0..@deadlines.size {
     every j in i..@deadlines.size {
@@ -156,7 +158,8 @@ pub fn Case.new(take zone: Frozen<Zone>, owed: [Deadline]) -> Case {
 
   deadlines = owed.sorted_by(deadline => deadline.due.day_number())
   has_opens = deadlines.any(deadline => deadline.opens is not none)
-  var case = Case { zone, deadlines, has_opens }
+  has_vacated = deadlines.any(deadline => deadline.vacated_on is not none)
+  var case = Case { zone, deadlines, has_opens, has_vacated }
   case.advance()  // The first ones may have been vacated.
   case
 }
@@ -197,6 +200,7 @@ pub fn Case.has_vacated_place_for(self, document: Str, filed_at: Moment) -> Bool
       and deadline.filed_at is none
   }
 
+  if not @has_vacated { return false }
   opening = @opening_for(document, filed_at)
   @deadlines.any(deadline => {
     deadline.vacated_on is not none
@@ -368,8 +372,8 @@ pub fn Case.mark(edit self, document: Str, filed_at: Moment) -> Moment? {
     }
 
     if deadline.document != document or deadline.first_day() != opening { continue }
-    if deadline.was_vacated_before(@zone, unplaced) { continue }
     holder = deadline.filed_at else {
+      if deadline.was_vacated_before(@zone, unplaced) { continue }
       deadline.filed_at = unplaced
       return none
     }
