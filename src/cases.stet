@@ -2,15 +2,24 @@
 import time { Date }
 import ./zones { Zone }
 
+// What the court's orders have done for a deadline, apart from moving it.
+pub data Relief {
+  accepted_on: Date? = none,  // The court excuses a late filing that was made by this day.
+  vacated_on: Date? = none,   // It's no longer owed, and takes no filing from after this day.
+}
+
 // A filing closes a deadline. It also meets the deadline if it's timely.
 pub data Deadline {
   document: Text,
   due: Date,
   opens: Date? = none,
-  accepted_on: Date? = none,  // The court excuses a late filing that was made by this day.
-  vacated_on: Date? = none,   // It's no longer owed, and takes no filing from after this day.
+  relief: Frozen<Relief>? = none,  // A pointer, since few have any, and receipts scan them all.
   filed_at: Moment? = none,
 }
+
+pub fn Deadline.accepted_on(self) -> Date? { @relief?.accepted_on }
+
+pub fn Deadline.vacated_on(self) -> Date? { @relief?.vacated_on }
 
 const before_any_date = Int.min_value()
 
@@ -24,15 +33,15 @@ pub fn Deadline.is_met(self, zone: Zone) -> Bool {
 }
 
 fn Deadline.is_excused(self, zone: Zone) -> Bool {
-  @filed_at is some(moment) and @accepted_on is some(day) and zone.is_timely(moment, day)
+  @filed_at is some(moment) and @accepted_on() is some(day) and zone.is_timely(moment, day)
 }
 
 pub fn Deadline.is_unmet(self, zone: Zone) -> Bool {
-  not @is_met(zone) and not @is_excused(zone) and @vacated_on is none
+  not @is_met(zone) and not @is_excused(zone) and @vacated_on() is none
 }
 
 pub fn Deadline.was_vacated_before(self, zone: Zone, filed_at: Moment) -> Bool {
-  @vacated_on is some(day) and not zone.is_timely(filed_at, day)
+  @vacated_on() is some(day) and not zone.is_timely(filed_at, day)
 }
 
 // They're the same deadline, whatever has been filed for each.
@@ -40,8 +49,7 @@ pub spec fn Deadline.has_the_terms_of(self, other: Deadline) -> Bool {
   @document == other.document
     and @due == other.due
     and @opens == other.opens
-    and @accepted_on == other.accepted_on
-    and @vacated_on == other.vacated_on
+    and @relief == other.relief
 }
 
 pub type Status = met | missed | pending | accepted | vacated
@@ -50,16 +58,16 @@ pub fn Deadline.status(self, zone: Zone, now: Moment) -> Status {
   claim (result == :met) == @is_met(zone)
   claim (result == :accepted) == (not @is_met(zone) and @is_excused(zone))
   claim (result == :vacated)
-    == (not @is_met(zone) and not @is_excused(zone) and @vacated_on is not none)
+    == (not @is_met(zone) and not @is_excused(zone) and @vacated_on() is not none)
   claim (result is :missed | :pending) == @is_unmet(zone)
 
   // A deadline is pending only while it's owed, nothing is filed, and a filing would be timely.
   claim (result == :pending)
-    == (@vacated_on is none and @filed_at is none and zone.is_timely(now, @due))
+    == (@vacated_on() is none and @filed_at is none and zone.is_timely(now, @due))
 
   if @is_met(zone) { return :met }
   if @is_excused(zone) { return :accepted }
-  if @vacated_on is not none { return :vacated }
+  if @vacated_on() is not none { return :vacated }
   if @filed_at is none and zone.is_timely(now, @due) { :pending } else { :missed }
 }
 
@@ -71,7 +79,7 @@ pub type Case {
   has_vacated: Bool,  // If not, a filing that's left over needn't search for a vacated one.
 }
   claim @has_opens == @deadlines.any(deadline => deadline.opens is not none)
-  claim @has_vacated == @deadlines.any(deadline => deadline.vacated_on is not none)
+  claim @has_vacated == @deadlines.any(deadline => deadline.vacated_on() is not none)
   claim @next <= @deadlines.size
   claim every i in 0..@deadlines.size {
     every j in i..@deadlines.size {
@@ -158,7 +166,7 @@ pub fn Case.new(take zone: Frozen<Zone>, owed: [Deadline]) -> Case {
 
   deadlines = owed.sorted_by(deadline => deadline.due.day_number())
   has_opens = deadlines.any(deadline => deadline.opens is not none)
-  has_vacated = deadlines.any(deadline => deadline.vacated_on is not none)
+  has_vacated = deadlines.any(deadline => deadline.vacated_on() is not none)
   var case = Case { zone, deadlines, has_opens, has_vacated }
   case.advance()  // The first ones may have been vacated.
   case
@@ -196,14 +204,14 @@ fn Case.opening_for(self, document: Str, filed_at: Moment) -> Int {
 pub fn Case.has_vacated_place_for(self, document: Str, filed_at: Moment) -> Bool {
   claim result == any deadline in @deadlines {
     @belongs_to(deadline, document, filed_at)
-      and deadline.vacated_on is not none
+      and deadline.vacated_on() is not none
       and deadline.filed_at is none
   }
 
   if not @has_vacated { return false }
   opening = @opening_for(document, filed_at)
   @deadlines.any(deadline => {
-    deadline.vacated_on is not none
+    deadline.vacated_on() is not none
       and deadline.filed_at is none
       and deadline.document == document
       and deadline.first_day() == opening
@@ -263,7 +271,7 @@ spec fn is_fair_change(
 spec fn Case.has_its_turn(self, at: Int, document: Str, filed_at: Moment) -> Bool {
   0 <= at < @deadlines.size
     and @belongs_to(@deadlines[at], document, filed_at)
-    and @deadlines[at].vacated_on is none
+    and @deadlines[at].vacated_on() is none
     and every i in 0..at {
       not @deadlines[i].shares_filings_with(@deadlines[at])
         or @deadlines[i].is_met(@zone)

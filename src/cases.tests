@@ -1,4 +1,4 @@
-import ./samples { changing_zone, date, moment, new_york }
+import ./samples { accepted, changing_zone, date, moment, new_york, vacated }
 
 fn case_owing(owed: [(Text, Text)]) -> Case {
   Case(Frozen.of(new_york()), owed.map(((document, due)) => Deadline { document, due: date(due) }))
@@ -55,7 +55,7 @@ test "a timely filing keeps its place from an earlier late one, when a day ends 
 
 // An answer is due on March 10, and an order of the 15th accepts it. A reply is due later.
 fn after_acceptance(filings: [Str]) -> (Status, Date?) {
-  answer = Deadline { document: "Answer", due: date("2027-03-10"), accepted_on: date("2027-03-15") }
+  answer = Deadline { document: "Answer", due: date("2027-03-10"), relief: accepted("2027-03-15") }
   reply = Deadline { document: "Reply", due: date("2027-04-01") }
   var case = Case(Frozen.of(new_york()), [answer, reply])
   for filed_at in filings { _ = case.file("Answer", filed_at) }
@@ -73,10 +73,10 @@ test after_acceptance {
 
 // Reports are due on January 31 and February 28, and an order of February 5 vacates one of them.
 // Each filing is a day and a time in 2027, in UTC. The answer has each report's status and filing.
-fn after_vacating(vacated: Int, filings: [Str]) -> Text {
+fn after_vacating(which: Int, filings: [Str]) -> Text {
   var owed =
     ["2027-01-31", "2027-02-28"].map(due => Deadline { document: "Report", due: date(due) })
-  owed[vacated].vacated_on = date("2027-02-05")
+  owed[which].relief = vacated("2027-02-05")
   var case = Case(Frozen.of(new_york()), owed)
   for filed_at in filings { _ = case.file("Report", "2027-{filed_at}:00Z") }
   case.deadlines
@@ -98,7 +98,7 @@ test after_vacating {
 }
 
 test "a case doesn't wait on a vacated deadline, even before its first receipt" {
-  answer = Deadline { document: "Answer", due: date("2027-03-10"), vacated_on: date("2027-03-01") }
+  answer = Deadline { document: "Answer", due: date("2027-03-10"), relief: vacated("2027-03-01") }
   reply = Deadline { document: "Reply", due: date("2027-04-01") }
   expect Case(Frozen.of(new_york()), [reply, answer]).next_due() == date("2027-04-01")
 }

@@ -1,7 +1,7 @@
 // The court's orders: reading them, and what they do to the docket.
 import csv
 import time { Date }
-import ./cases { Deadline }
+import ./cases { Deadline, Relief }
 import ./rows { BadLine, Name }
 import ./tables { Draft }
 
@@ -108,17 +108,17 @@ pub fn apply(edit drafts: Map<Text, Draft>, orders: [Order]) {
 
 // The deadline after its own orders, which may be listed in any order.
 fn amended(listed: Deadline, own: [Order]) -> Deadline {
-  var deadline = copy listed
+  var due = listed.due, relief = Relief {}
   for order in own.sorted_by(order => order.entered) {
     match order.ruling {
       :moved(new_due) => {
-        deadline.due = new_due
-        deadline.vacated_on = none
+        due = new_due
+        relief.vacated_on = none
       }
-      :vacated => deadline.vacated_on = deadline.vacated_on else order.entered
-      :accepted => deadline.accepted_on = order.entered
+      :vacated => relief.vacated_on = relief.vacated_on else order.entered
+      :accepted => relief.accepted_on = order.entered
     }
   }
 
-  deadline
+  Deadline { ..listed, due, relief: Frozen.of(relief) }
 }

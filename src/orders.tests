@@ -1,4 +1,4 @@
-import ./samples { date }
+import ./samples { date, vacated }
 
 // The rule table covers the due dates from January 1 to December 30.
 const zone_table = "zone,offset,from,until\nUTC,+00:00,2027-01-01T00:00:00Z,2028-01-01T00:00:00Z"
@@ -94,8 +94,8 @@ fn brief_after(orders: [Str]) -> Text {
 
   brief = drafts["1"].owed[2]
   "due {brief.due}"
-    + (brief.vacated_on.map(day => ", vacated {day}") else "")
-    + (brief.accepted_on.map(day => ", accepted {day}") else "")
+    + (brief.vacated_on().map(day => ", vacated {day}") else "")
+    + (brief.accepted_on().map(day => ", accepted {day}") else "")
 }
 
 test brief_after {
@@ -120,7 +120,7 @@ test "an order doesn't touch a deadline that was moved to the date that it names
   ])
   apply(edit drafts, parse_orders(file, drafts))
   expect drafts["1"].owed == [
-    Deadline { document: "Report", due: date("2027-02-28") },
-    Deadline { document: "Report", due: date("2027-02-28"), vacated_on: date("2027-01-06") },
+    Deadline { document: "Report", due: date("2027-02-28"), relief: Frozen.of(Relief {}) },
+    Deadline { document: "Report", due: date("2027-02-28"), relief: vacated("2027-01-06") },
   ]
 }

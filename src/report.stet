@@ -20,7 +20,7 @@ fn court_time(zone: Zone, moment: Moment) -> Text {
 }
 
 spec fn can_still_be_met(case: Case, deadline: Deadline, now: Moment) -> Bool {
-  deadline.vacated_on is none
+  deadline.vacated_on() is none
     and deadline.filed_at is none
     and case.zone.is_timely(now, deadline.due)
 }

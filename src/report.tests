@@ -1,4 +1,4 @@
-import ./samples { date, moment, new_york }
+import ./samples { accepted, date, moment, new_york, vacated }
 
 // A case owes an answer on March 13, a brief on the 14th and a reply on the 20th. Each of `filed`
 // is a document and the March day on which it was filed, and `today` is a day in March too.
@@ -26,7 +26,7 @@ test next_shown {
 }
 
 test "a case whose late filing was accepted has nothing due, but isn't all met" {
-  answer = Deadline { document: "Answer", due: date("2027-03-13"), accepted_on: date("2027-03-15") }
+  answer = Deadline { document: "Answer", due: date("2027-03-13"), relief: accepted("2027-03-15") }
   var case = Case(Frozen.of(new_york()), [answer])
   expect case.mark("Answer", moment("2027-03-14T17:00:00Z")) is none
   case.advance()
@@ -37,7 +37,7 @@ test "a case whose late filing was accepted has nothing due, but isn't all met" 
 // filings, which are days in 2027, is left over.
 fn reason_after(days: [Str]) -> Text {
   owed: List<Deadline> = [
-    Deadline { document: "Report", due: date("2027-01-31"), vacated_on: date("2027-01-20") },
+    Deadline { document: "Report", due: date("2027-01-31"), relief: vacated("2027-01-20") },
     Deadline { document: "Report", due: date("2027-02-28"), opens: date("2027-02-15") },
   ]
   var case = Case(Frozen.of(new_york()), owed)

@@ -1,10 +1,15 @@
 // Values that the tests of several modules use.
 import time { Date, Offset }
+import ./cases { Relief }
 import ./zones { Zone }
 
 pub fn moment(text: Str) -> Moment { time.parse(text) else panic("that isn't a timestamp") }
 
 pub fn date(text: Str) -> Date { Date.parse(text) else panic("that isn't a date") }
+
+pub fn accepted(day: Str) -> Frozen<Relief> { Frozen.of(Relief { accepted_on: date(day) }) }
+
+pub fn vacated(day: Str) -> Frozen<Relief> { Frozen.of(Relief { vacated_on: date(day) }) }
 
 // A zone whose clocks change once.
 pub fn changing_zone(before: Offset, at: Str, after: Offset) -> Zone {

@@ -118,8 +118,7 @@ spec fn times_listed(docket: [(Int, DocketRow)], number: Str, owed: Deadline) ->
       and row.document == owed.document
       and row.due == owed.due
       and row.opens == owed.opens
-      and owed.accepted_on is none
-      and owed.vacated_on is none
+      and owed.relief is none
       and owed.filed_at is none
   })
 }
