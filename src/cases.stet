@@ -361,6 +361,21 @@ pub fn Case.mark(edit self, document: Str, filed_at: Moment) -> Moment? {
       }
     }
 
+    invariant every i in 0..at {
+      if (old @deadlines)[i].document == document
+          and (old @deadlines)[i].first_day() == opening
+          and (old @deadlines)[i].filed_at is some(held) {
+        @zone.day_at(held) <= @zone.day_at(unplaced)
+      }
+    }
+
+    // A filing that's pushed on is never too late for a deadline that was waiting.
+    invariant every i in 0..@deadlines.size {
+      if (old self).is_waiting(i, document, filed_at) {
+        at <= i and not @deadlines[i].was_vacated_before(@zone, unplaced)
+      }
+    }
+
     invariant in_filing_order(@zone, @deadlines)
     invariant every i in 0..at {
       @deadlines[i].document != document
@@ -382,6 +397,7 @@ pub fn Case.mark(edit self, document: Str, filed_at: Moment) -> Moment? {
     if deadline.document != document or deadline.first_day() != opening { continue }
     holder = deadline.filed_at else {
       if deadline.was_vacated_before(@zone, unplaced) { continue }
+      prove (old self).is_waiting(at, document, filed_at)
       deadline.filed_at = unplaced
       return none
     }

@@ -43,11 +43,10 @@ fn read_table<T: Owned>(file: cli.File, parse: fn([u8]) -> T fails BadLine) -> T
 // Returns the docket with the orders applied, and the orders if a file of them was given.
 fn read_docket(options: Options) -> (Docket, List<Order>?) {
   zones = read_table(options.zones, tables.parse_zones)
-  var drafts = read_table(options.docket, contents => tables.parse_docket(contents, zones))
+  drafts = read_table(options.docket, contents => tables.parse_docket(contents, zones))
   file = options.orders else return (Docket(tables.cases_of(drafts)), none)
   court_orders = read_table(file, contents => orders.parse_orders(contents, drafts))
-  orders.apply(edit drafts, court_orders)
-  (Docket(tables.cases_of(drafts)), court_orders)
+  (Docket(tables.cases_of(orders.apply(drafts, court_orders))), court_orders)
 }
 
 // Ends the program if the output fails, since there's then no point in reading the feeds.

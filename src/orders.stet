@@ -14,8 +14,19 @@ pub data Target { case: Text, document: Text, due: Date }
 pub type Ruling = moved(Date) | vacated | accepted
 pub data Order { target: Target, entered: Date, ruling: Ruling }
 
+// No deadline has two different orders from one day.
+pub spec fn have_their_own_days(orders: [Order]) -> Bool {
+  every a in orders {
+    every b in orders {
+      a.target != b.target or a.entered != b.entered or a.ruling == b.ruling
+    }
+  }
+}
+
 // Returns the orders as they're listed, if they all make sense for this docket.
 pub fn parse_orders(contents: [u8], drafts: Map<Text, Draft>) -> List<Order> {
+  claim if succeeds { have_their_own_days(result) }
+
   table = rows.read_all<OrderRow>(contents).map(((line, row)) => (line, order_of(line, row)))
   check_orders(table, drafts)
   table.map(((_, order)) => order)
@@ -43,6 +54,14 @@ fn Target.names(self, deadline: Deadline) -> Bool {
 }
 
 fn check_orders(table: [(Int, Order)], drafts: Map<Text, Draft>) {
+  claim if succeeds {
+    every j in 0..table.size {
+      every i in 0..j {
+        table[i].1.target != table[j].1.target or table[i].1.entered != table[j].1.entered
+      }
+    }
+  }
+
   var days_taken = Set<(Target, Date)>()
   var last_moved = Map<Target, Date>()
   for (line, Order { target, entered, ruling }) in table {
@@ -95,21 +114,116 @@ fn check_move(line: Int, draft: Draft, target: Target, new_due: Date) {
   }
 }
 
+spec fn own_orders(orders: [Order], case: Text, listed: Deadline) -> [Order] {
+  orders.filter(
+    order => order.target == Target { case, document: listed.document, due: listed.due }
+  )
+}
+
+spec fn obeys(deadline: Deadline, listed: Deadline, case: Text, orders: [Order]) -> Bool {
+  own = own_orders(orders, case, listed)
+  if own.size == 0 { deadline == listed } else { follows(deadline, listed, own) }
+}
+
+spec fn is_amended(draft: Draft, listed: Draft, case: Text, orders: [Order]) -> Bool {
+  draft.zone_name == listed.zone_name
+    and draft.zone == listed.zone
+    and draft.owed.size == listed.owed.size
+    and every i in 0..listed.owed.size { obeys(draft.owed[i], listed.owed[i], case, orders) }
+}
+
 // An order is matched to the docket's own dates, so no move can bring a deadline under another's.
-pub fn apply(edit drafts: Map<Text, Draft>, orders: [Order]) {
+pub fn apply(take drafts: Map<Text, Draft>, orders: [Order]) -> Map<Text, Draft> {
+  proved require have_their_own_days(orders)
+
+  // Each deadline keeps its place, and is changed only by the orders that name it.
+  claim result.keys() == (old drafts).keys()
+  claim every case, listed in old drafts {
+    result.get(case) is some(draft) and is_amended(draft, listed, case, orders)
+  }
+
   by_target = orders.group_by(order => order.target)
   for case, edit draft in drafts {
-    for edit deadline in draft.owed {
-      target = Target { case, document: deadline.document, due: deadline.due }
-      if by_target.get(target) is some(own) { deadline = amended(deadline, own) }
+    invariant every number, listed in old drafts {
+      drafts.get(number) is some(now)
+        and if _rest.has(number) { now == listed } else { is_amended(now, listed, number, orders) }
     }
+
+    spec listed = draft
+    for at, edit deadline in draft.owed {
+      invariant every i in at..draft.owed.size { draft.owed[i] == listed.owed[i] }
+      invariant every i in 0..at { obeys(draft.owed[i], listed.owed[i], case, orders) }
+
+      target = Target { case, document: deadline.document, due: deadline.due }
+      if by_target.get(target) is some(own) {
+        prove own == own_orders(orders, case, deadline)
+        deadline = amended(deadline, own)
+      } else {
+        prove own_orders(orders, case, deadline).size == 0
+      }
+    }
+
+    prove is_amended(draft, listed, case, orders)
   }
+
+  drafts
+}
+
+spec fn is_moved_after(own: [Order], day: Date) -> Bool {
+  any order in own { order.ruling is :moved(_) and day < order.entered }
+}
+
+// It's the date of the latest move, or the docket's if there's none.
+spec fn is_due_date(due: Date, listed: Date, own: [Order]) -> Bool {
+  (due == listed and every order in own { order.ruling is not :moved(_) }) or any order in own {
+    order.ruling == :moved(due) and not is_moved_after(own, order.entered)
+  }
+}
+
+// It's the day of the first order that vacates the deadline and that no move follows, if any does.
+spec fn is_vacating_day(day: Date?, own: [Order]) -> Bool {
+  (day is none or any order in own {
+    order.ruling is :vacated and day == order.entered and not is_moved_after(own, order.entered)
+  })
+    and every order in own {
+      if order.ruling is :vacated and not is_moved_after(own, order.entered) {
+        day is some(first) and first <= order.entered
+      }
+    }
+}
+
+// It's the day of the last order that accepts a filing, if any does.
+spec fn is_accepting_day(day: Date?, own: [Order]) -> Bool {
+  (day is none or any order in own { order.ruling is :accepted and day == order.entered })
+    and every order in own {
+      if order.ruling is :accepted { day is some(last) and order.entered <= last }
+    }
+}
+
+// `deadline` is what its own orders make of the docket's `listed`.
+spec fn follows(deadline: Deadline, listed: Deadline, own: [Order]) -> Bool {
+  deadline.document == listed.document
+    and deadline.opens == listed.opens
+    and deadline.filed_at == listed.filed_at
+    and is_due_date(deadline.due, listed.due, own)
+    and deadline.relief is some(relief)
+    and is_vacating_day(relief.vacated_on, own)
+    and is_accepting_day(relief.accepted_on, own)
 }
 
 // The deadline after its own orders, which may be listed in any order.
 fn amended(listed: Deadline, own: [Order]) -> Deadline {
+  proved require have_their_own_days(own), every order in own { order.target == own[0].target }
+
+  claim follows(result, listed, own)
+
   var due = listed.due, relief = Relief {}
-  for order in own.sorted_by(order => order.entered) {
+  in_turn = own.sorted_by(order => order.entered)
+  for at, order in in_turn {
+    invariant is_due_date(due, listed.due, in_turn[..at])
+    invariant is_vacating_day(relief.vacated_on, in_turn[..at])
+    invariant is_accepting_day(relief.accepted_on, in_turn[..at])
+
     match order.ruling {
       :moved(new_due) => {
         due = new_due

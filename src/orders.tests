@@ -81,9 +81,7 @@ test "orders of one day for other deadlines don't clash, and nor does another's 
 }
 
 fn drafts_after(lines: [Text]) -> Map<Text, Draft> {
-  var drafts = sample_drafts()
-  apply(edit drafts, parse_orders(file_of(lines), drafts))
-  drafts
+  apply(sample_drafts(), parse_orders(file_of(lines), sample_drafts()))
 }
 
 // Each order is for the brief, and is given as `order,entered,new_due`.
@@ -110,7 +108,7 @@ test brief_after {
 }
 
 test "an order doesn't touch a deadline that was moved to the date that it names" {
-  var drafts = tables.parse_docket(
+  drafts = tables.parse_docket(
     "case,zone,document,due\n1,UTC,Report,2027-01-31\n1,UTC,Report,2027-02-28",
     tables.parse_zones(zone_table),
   )
@@ -118,8 +116,7 @@ test "an order doesn't touch a deadline that was moved to the date that it names
     "1,Report,2027-01-31,moved,2027-01-05,2027-02-28",
     "1,Report,2027-02-28,vacated,2027-01-06,",
   ])
-  apply(edit drafts, parse_orders(file, drafts))
-  expect drafts["1"].owed == [
+  expect apply(drafts, parse_orders(file, drafts))["1"].owed == [
     Deadline { document: "Report", due: date("2027-02-28"), relief: Frozen.of(Relief {}) },
     Deadline { document: "Report", due: date("2027-02-28"), relief: vacated("2027-01-06") },
   ]
