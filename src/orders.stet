@@ -1,7 +1,7 @@
 // The court's orders: reading them, and what they do to the docket.
 import csv
 import time { Date }
-import ./cases { Deadline, Relief }
+import ./cases { Case, Deadline, Relief }
 import ./rows { BadLine, Name }
 import ./tables { Draft }
 
@@ -235,4 +235,86 @@ fn amended(listed: Deadline, own: [Order]) -> Deadline {
   }
 
   Deadline { ..listed, due, relief: Frozen.of(relief) }
+}
+
+// The harm to rule out: a deadline is let off with no order for it, or for a filing from after that
+// order's day. `deadline` is what became of the row at `at`, whatever has been filed since.
+pub proof fn only_its_own_order_lets_a_deadline_off(
+  drafts: Map<Text, Draft>,
+  orders: [Order],
+  number: Text,
+  at: Int,
+  case: Case,
+  deadline: Deadline,
+  now: Moment,
+) {
+  require have_their_own_days(orders), case.deadlines.has(deadline)
+  require drafts.has(number), 0 <= at < drafts[number].owed.size
+  require drafts[number].owed[at].relief is none
+
+  spec listed = drafts[number].owed[at]
+  spec status = deadline.status(case.zone, now)
+  claim if apply(drafts, orders) returns after
+      and deadline.has_the_terms_of(after[number].owed[at])
+      and status is :accepted | :vacated {
+    any order in orders {
+      order.target.case == number
+        and order.target.document == listed.document
+        and order.target.due == listed.due
+        and (if status is :accepted { order.ruling is :accepted } else { order.ruling is :vacated })
+        and if deadline.filed_at is some(filed_at) {
+          case.zone.clock_since(order.entered, filed_at) < 24 * 3600 * 1_000_000
+        } else {
+          status is :vacated
+        }
+    }
+  }
+}
+
+// The same orders, listed in any order, give the same deadlines in the same places.
+pub proof fn listing_does_not_matter(
+  drafts: Map<Text, Draft>,
+  one_way: [Order],
+  other_way: [Order],
+) {
+  require have_their_own_days(one_way)
+  require every order: Order { one_way.has(order) == other_way.has(order) }
+
+  claim if apply(drafts, one_way) returns a and apply(drafts, other_way) returns b {
+    a.keys() == b.keys() and a == b
+  }
+
+  if apply(drafts, one_way) returns a and apply(drafts, other_way) returns b {
+    prove every case, listed in drafts { a[case] == b[case] } by {
+      prove every i in 0..listed.owed.size { a[case].owed[i] == b[case].owed[i] } by {
+        outcomes_agree(a[case].owed[i], b[case].owed[i], listed.owed[i], case, one_way, other_way)
+      }
+
+      prove a[case].owed == b[case].owed
+    }
+  }
+}
+
+proof fn outcomes_agree(
+  a: Deadline,
+  b: Deadline,
+  listed: Deadline,
+  case: Text,
+  one_way: [Order],
+  other_way: [Order],
+) {
+  require have_their_own_days(one_way)
+  require every order: Order { one_way.has(order) == other_way.has(order) }
+  require obeys(a, listed, case, one_way), obeys(b, listed, case, other_way)
+
+  claim a == b
+
+  ours = own_orders(one_way, case, listed)
+  theirs = own_orders(other_way, case, listed)
+  prove every order in ours { theirs.has(order) }
+  prove every order in theirs { ours.has(order) }
+  prove every day: Date { is_moved_after(ours, day) == is_moved_after(theirs, day) }
+  prove a.due == b.due
+  prove a.vacated_on() == b.vacated_on()
+  prove a.accepted_on() == b.accepted_on()
 }
