@@ -33,6 +33,19 @@ pub fn parse_orders(contents: [u8], drafts: Map<Text, Draft>) -> List<Order> {
 }
 
 fn order_of(line: Int, row: OrderRow) -> Order {
+  claim succeeds
+    == if row.new_due is none { row.order is "vacated" | "accepted" } else { row.order == "moved" }
+
+  claim if succeeds {
+    result.target == Target { case: row.case, document: row.document, due: row.due }
+      and result.entered == row.entered
+      and match result.ruling {
+        :moved(new_due) => row.new_due == new_due
+        :vacated => row.order == "vacated"
+        :accepted => row.order == "accepted"
+      }
+  }
+
   ruling: Ruling = match row.order {
     "moved" => :moved(row.new_due else fail BadLine { line, message: "new_due: a move needs one" })
     "vacated" => :vacated
@@ -53,18 +66,71 @@ fn Target.names(self, deadline: Deadline) -> Bool {
   @due == deadline.due and @document == deadline.document
 }
 
-fn check_orders(table: [(Int, Order)], drafts: Map<Text, Draft>) {
-  claim if succeeds {
-    every j in 0..table.size {
-      every i in 0..j {
-        table[i].1.target != table[j].1.target or table[i].1.entered != table[j].1.entered
+spec fn is_covered(date: Date, draft: Draft) -> Bool {
+  draft.zone.covers(date) and not draft.zone.begins_too_late_for(date)
+}
+
+// The date is covered, and is from the deadline's own opening until before any later one's.
+spec fn can_be_due(draft: Draft, target: Target, date: Date) -> Bool {
+  is_covered(date, draft) and every moved in draft.owed {
+    if moved.document == target.document and moved.due == target.due {
+      not (moved.opens is some(ours) and date < ours) and every other in draft.owed {
+        if other.document == moved.document and other.opens is some(theirs) {
+          date < theirs or moved.opens is some(ours) and theirs <= ours
+        }
       }
     }
+  }
+}
+
+// The order at `at` names a deadline, and none above it does on the same day. Unless it's a move,
+// the rule table covers its day.
+spec fn is_in_order(table: [(Int, Order)], at: Int, drafts: Map<Text, Draft>) -> Bool {
+  order = table.get(at)?.1 else return false
+  draft = drafts.get(order.target.case) else return false
+  (any each in draft.owed {
+    each.document == order.target.document and each.due == order.target.due
+  })
+    and (order.ruling is :moved(_) or is_covered(order.entered, draft))
+    and every i in 0..at {
+      table[i].1.target != order.target or table[i].1.entered != order.entered
+    }
+}
+
+// If the order is its deadline's latest move, the docket could have that date.
+spec fn fits_if_final(order: Order, table: [(Int, Order)], drafts: Map<Text, Draft>) -> Bool {
+  :moved(new_due) = order.ruling else return true
+  draft = drafts.get(order.target.case) else return false
+  can_be_due(draft, order.target, new_due) or any (_, other) in table {
+    other.target == order.target and other.ruling is :moved(_) and order.entered < other.entered
+  }
+}
+
+fn check_orders(table: [(Int, Order)], drafts: Map<Text, Draft>) {
+  claim succeeds == every at in 0..table.size {
+    is_in_order(table, at, drafts) and fits_if_final(table[at].1, table, drafts)
   }
 
   var days_taken = Set<(Target, Date)>()
   var last_moved = Map<Target, Date>()
-  for (line, Order { target, entered, ruling }) in table {
+  for at, (line, Order { target, entered, ruling }) in table {
+    invariant every i in 0..at { is_in_order(table, i, drafts) }
+    invariant every taken: (Target, Date) {
+      days_taken.has(taken) == any i in 0..at { (table[i].1.target, table[i].1.entered) == taken }
+    }
+
+    invariant every i in 0..at {
+      if table[i].1.ruling is :moved(_) {
+        last_moved.get(table[i].1.target) is some(day) and table[i].1.entered <= day
+      }
+    }
+
+    invariant every moved, day in last_moved {
+      any i in 0..at {
+        table[i].1.target == moved and table[i].1.entered == day and table[i].1.ruling is :moved(_)
+      }
+    }
+
     if not (drafts.get(target.case) is some(draft) and draft.owed.any(each => target.names(each))) {
       fail BadLine {
         line,
@@ -84,7 +150,9 @@ fn check_orders(table: [(Int, Order)], drafts: Map<Text, Draft>) {
     }
   }
 
-  for (line, Order { target, entered, ruling }) in table {
+  for at, (line, Order { target, entered, ruling }) in table {
+    invariant every i in 0..at { fits_if_final(table[i].1, table, drafts) }
+
     if ruling is :moved(new_due) and last_moved[target] == entered {
       check_move(line, drafts[target.case], target, new_due)
     }
@@ -93,6 +161,8 @@ fn check_orders(table: [(Int, Order)], drafts: Map<Text, Draft>) {
 
 // No move changes an `opens`, so whether this one fits doesn't depend on the others.
 fn check_move(line: Int, draft: Draft, target: Target, new_due: Date) {
+  claim succeeds == can_be_due(draft, target, new_due)
+
   tables.check_covered(line, draft.zone_name, draft.zone, new_due, new_due)
   for moved in draft.owed {
     if not target.names(moved) { continue }
