@@ -359,8 +359,6 @@ pub proof fn listing_does_not_matter(
       prove every i in 0..listed.owed.size { a[case].owed[i] == b[case].owed[i] } by {
         outcomes_agree(a[case].owed[i], b[case].owed[i], listed.owed[i], case, one_way, other_way)
       }
-
-      prove a[case].owed == b[case].owed
     }
   }
 }
