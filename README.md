@@ -1,8 +1,9 @@
 # Midnight Filing Receipt Ledger
 
 Reads electronic filing receipts from several court feeds at once, and matches them to a docket's
-deadlines by each court's own midnight. It prints which deadlines are met, missed and pending, each
-case's next deadline, and the receipts that matched nothing.
+deadlines by each court's own midnight. It prints which deadlines are met, missed and pending, or
+were accepted or vacated by a court order, each case's next deadline, and the receipts that matched
+nothing.
 
     stet build
     tmp/main --zones sample/zones.csv --docket sample/docket.csv --now 2027-03-15T12:00:00Z \
@@ -48,7 +49,9 @@ order does.
 The first four can give a wrong ledger with exit code 0.
 - **Without `opens`,** a document's filings answer its deadlines in order. So a correction to
   January's report meets February's, and a timely February is shown as missed if January's was never
-  filed. Any old receipt counts, even one whose deadline has been taken off the docket.
+  filed. Any old receipt counts, even one whose deadline has been taken off the docket, so vacate a
+  deadline by an order instead. A move that takes January's past February's gives February's the
+  first filing.
 - **With `opens`,** only the date decides. January's report, filed or corrected once February's has
   opened, is taken for February's.
 - **Without `from`,** a zone's first offset holds for all earlier times, so a deadline that's older
@@ -84,23 +87,39 @@ ledger, before they're laid out.
 - A filing answers only a deadline that it belongs to. So it never answers one before that opens,
   by the court's clock, or once a later one for the same document has opened.
 - Of a document's deadlines that open together, the first gets the first filing, the second the
-  second, and so on. That may not be the one that the filer meant (see Limits).
+  second, and so on, passing over one that was vacated on an earlier day than the filing's. That may
+  not be the one that the filer meant (see Limits).
 - A receipt is unmatched only if none of the deadlines that it belongs to is left for it. So no
   deadline is unmet while a timely receipt that belongs to it is unmatched.
 - A receipt that arrives twice, with exactly the same case, document and time, marks nothing the
   second time, and counts as one repeat.
 
+**Court orders**
+- A deadline is accepted or vacated only by an order that names it as the docket has it, and then
+  has no filing from after that order's day, by the court's clock.
+- A deadline is due on the date of its latest move. It's vacated from the first such order that no
+  move follows, and its filing is excused up to the day of its last acceptance. Orders change
+  nothing else, and no deadline that they don't name.
+- The same orders, listed in any order, give the same deadlines in the same places.
+- Orders are refused just if one has another word for `order`, has a `new_due` when it isn't a move
+  or none when it is, names no deadline, or shares its day with another for that deadline; if the
+  rule table doesn't cover the day of a `vacated` or `accepted` one; or if a latest move gives a
+  date that it doesn't cover, that's before the deadline opens, or by which a later one has opened.
+
 **Taking receipts in, one at a time**
-- After each receipt, every case's next deadline is its earliest unmet one.
+- At the start and after each receipt, every case's next deadline is its earliest unmet one, by the
+  dates as moved. A deadline that's accepted or vacated isn't unmet.
 - The same receipts in any order give the same filings, next deadlines, unmatched receipts and
   number of repeats.
 - Only one function marks the shared docket, and it then advances that receipt's case. That the
   cores take these steps one at a time is only tested.
 
 **Next deadlines**
-- Given a case that has been advanced, its rows say "(all met)" exactly when that's so. Otherwise
-  they show its earliest unmet deadline, and then its earliest pending one if that's another.
-- A row says "met" or "pending" exactly when its deadline is, and no case is left out.
+- Given a case that has been advanced, its rows say "(all met)" exactly when that's so, and
+  "(nothing due)" when it isn't and yet none is unmet. Otherwise they show its earliest unmet
+  deadline, and then its earliest pending one if that's another.
+- A row says "met", "pending", "accepted" or "vacated" exactly when its deadline is, and no case is
+  left out.
 
 ## What's only tested
 - That no reader or other ingester comes between a marking and its advance. Simulated ingesters and
@@ -108,11 +127,13 @@ ledger, before they're laid out.
 - Reading the files' text, including times and offsets. Spacing, quotes and extra columns are tried
   in generated layouts.
 - Refusing a bad rule table, and the line that a refusal names.
+- That the command applies the orders that it read, and that deadlines which are moved to one day
+  keep the docket's order.
 - Passing each receipt on from its feed, and listing a feed that's empty or may have been cut short.
   A row is cut at every byte, with each column last.
 - Laying out the ledger, with its totals, filing times, reasons for unmatched receipts and other
-  sections, in an order that doesn't depend on the feeds'. Whole ledgers for generated dockets in
-  four zones are compared with a plain model's, and one of 150,000 deadlines around real clock
-  changes with Python's time zones.
+  sections, in an order that doesn't depend on the feeds' or the orders'. Whole ledgers for
+  generated dockets in four zones are compared with a plain model's, and one of 150,000 deadlines
+  around real clock changes with Python's time zones, both with orders and without.
 - The exit codes, including when reads and writes fail, and feeds that are pipes or are given
   more than once.
