@@ -33,6 +33,13 @@ pub fn Deadline.is_met(self, zone: Zone) -> Bool {
 }
 
 fn Deadline.is_excused(self, zone: Zone) -> Bool {
+  // An order excuses a filing until the court's clock reaches 24:00 on the order's day.
+  claim result
+    == (@filed_at is some(moment)
+      and @relief is some(relief)
+      and relief.accepted_on is some(day)
+      and zone.clock_since(day, moment) < 24 * 3600 * 1_000_000)
+
   @filed_at is some(moment) and @accepted_on() is some(day) and zone.is_timely(moment, day)
 }
 
@@ -41,6 +48,12 @@ pub fn Deadline.is_unmet(self, zone: Zone) -> Bool {
 }
 
 pub fn Deadline.was_vacated_before(self, zone: Zone, filed_at: Moment) -> Bool {
+  // A vacated deadline keeps its turn until the court's clock reaches 24:00 on the order's day.
+  claim result
+    == (@relief is some(relief)
+      and relief.vacated_on is some(day)
+      and zone.clock_since(day, filed_at) >= 24 * 3600 * 1_000_000)
+
   @vacated_on() is some(day) and not zone.is_timely(filed_at, day)
 }
 
