@@ -1,10 +1,10 @@
 # Notes
 
 ## Open questions about the spec
-- **Should a move be able to make a filing late after it was made?** It can now, since a move counts
-  as if the docket had its date. A filing on March 8 for a deadline of March 10 is missed if an
-  order of March 9 moves that to March 5, until another order accepts it. Rule 6 is taken to be
-  about one run, whose orders are all applied before its first receipt.
+- **Are two receipts that differ only in letter case one receipt?** They're taken to be, even for a
+  case that isn't on the docket. Otherwise one filing that two feeds report would answer two
+  deadlines, against rule 4. If it's unmatched, it's listed once, and by rule 7 its spelling can't
+  be the one that came first. So it's the one that sorts first, which one of its feeds may not have.
 
 ## Rules that must always hold
 1. A filing at 23:59:59 on the due date, by the court's clock, is timely, and one at 00:00:00 the
@@ -12,14 +12,17 @@
 2. A case's next deadline is always its earliest unmet one, by the dates as moved. Only missed and
    pending deadlines are unmet.
 3. Nobody sees a deadline marked met while its case still waits on it, or the other way around.
-4. A receipt that arrives twice marks nothing the second time.
+4. A receipt that arrives twice, in any letter case, marks nothing the second time.
 5. No receipt is lost: each closes one deadline, or is listed as matching nothing.
-6. A deadline that was met stays met.
+6. Within one run, a deadline that was met stays met.
 7. The ledger is the same in whatever order the receipts arrive or the orders are listed.
 8. A filing never answers a deadline before that deadline opens, by the court's clock.
 9. No deadline is unmet while a timely receipt that belongs to it is unmatched.
 10. A deadline is accepted or vacated only by an order that names it, and no order excuses a filing
     made after its own day.
+11. No receipt is left unmatched just because of its letter case.
+12. A receipt never answers a deadline whose case number or document differs from its own by more
+    than letter case.
 
 ## Other rules
 - A filing belongs to those deadlines for its case and document that have the latest `opens` on or
@@ -48,10 +51,18 @@
   day.
 - A docket is refused unless the rule table reaches 01:00 on the day after each due date. Beyond the
   table, the clocks are taken never to go back by more than an hour.
-- Two receipts are the same if their case, document and time (to the microsecond) are, whichever
-  feeds they came from. The same document at another time is another filing.
-- Case numbers, documents, zones and the names of columns have to match exactly, apart from spaces
-  around them or their quotes. A line with only spaces is blank, and blank lines are ignored.
+- Two receipts are the same if their case, document and time (to the microsecond) are, whatever
+  their letter case and whichever feeds they came from. The same document at another time is another
+  filing.
+- A receipt's case number and document match the docket's whatever the case of the letters A to Z.
+  An order's have to match exactly, as do zones and the names of columns.
+- Spaces around a name or its quotes are ignored. A line with only spaces is blank, and blank lines
+  are ignored.
+- A docket is refused if two of its case numbers differ only in letter case, or two documents of one
+  case do. The message names the first line with the second spelling.
+- An unmatched receipt is shown as its feed spelled it, and the other sections have the docket's
+  spelling. Unmatched receipts are sorted by time, and then by the case number and the document as
+  shown, with capitals first. One that came in several spellings has the first in that order.
 - A receipt doesn't name its court, so a case number means one case across the whole docket, and a
   docket that puts it in two zones is refused.
 - Two identical docket rows are two deadlines, and take two filings. Deadlines that are due on the
@@ -81,6 +92,9 @@
 - The latest move decides the due date, as if the docket had it. Deadlines are shown, and take their
   filings, by the dates as moved, and ties keep the docket's order. No order changes `opens`, or
   which deadlines a filing belongs to.
+- A move to an earlier date can make a filing late after it was made. A filing on March 8 for a
+  deadline of March 10 is missed if an order of March 9 moves that to March 5, until another order
+  accepts it.
 - A vacated deadline isn't owed, unless a later order moves it. The first order that vacates it
   after its latest move is the one that counts.
 - A vacated deadline keeps its turn for a filing made on or before that order's `entered`, by the
