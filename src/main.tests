@@ -1020,3 +1020,64 @@ test "a file of orders that's missing gives no ledger" with scenarios {
       == CommandResult { exit_code: 2, stderr: "ledger: gone: no such file or folder\n" }
   })
 }
+
+test "a docket can't spell a case number in two ways" with scenarios {
+  with_samples(() => {
+    write_file("zones.csv", new_york_rules)
+    write_file(
+      "docket.csv",
+      """
+        case,zone,document,due
+        cv-1,NY,Answer,2027-03-10
+        cv-2,NY,Answer,2027-03-10
+        CV-1,NY,Reply,2027-04-01
+
+        """,
+    )
+    write_file("a.csv", "case,document,filed_at\n")
+    expect run_at("2027-03-16T12:00:00Z", "a.csv") == CommandResult {
+      exit_code: 2,
+      stderr: "ledger: docket.csv:4: CV-1 differs from cv-1 only in letter case\n",
+    }
+  })
+}
+
+test "a case can't spell a document in two ways" with scenarios {
+  with_samples(() => {
+    write_file("zones.csv", new_york_rules)
+    write_file(
+      "docket.csv",
+      """
+        case,zone,document,due
+        cv-1,NY,Status report,2027-01-31
+        cv-1,NY,Status Report,2027-02-28
+
+        """,
+    )
+    write_file("a.csv", "case,document,filed_at\n")
+    expect run_at("2027-03-16T12:00:00Z", "a.csv") == CommandResult {
+      exit_code: 2,
+      stderr: "ledger: docket.csv:3: Status Report differs from Status report only in letter case\n",
+    }
+  })
+}
+
+test "an order has to name its deadline in the docket's letter case" with scenarios {
+  with_samples(() => {
+    write_file("zones.csv", new_york_rules)
+    write_file("docket.csv", "case,zone,document,due\ncv-1,NY,Answer,2027-03-10\n")
+    write_file(
+      "orders.csv",
+      """
+        case,document,due,order,entered,new_due
+        cv-1,ANSWER,2027-03-10,vacated,2027-03-01,
+
+        """,
+    )
+    write_file("a.csv", "case,document,filed_at\n")
+    expect run_at("2027-03-16T12:00:00Z", "--orders orders.csv a.csv") == CommandResult {
+      exit_code: 2,
+      stderr: "ledger: orders.csv:2: the docket has no ANSWER due on 2027-03-10 in case cv-1\n",
+    }
+  })
+}

@@ -2,6 +2,7 @@
 import csv
 import time { Date, Offset }
 import ./cases { Case, Deadline }
+import ./names
 import ./rows { BadLine, Name }
 import ./zones { Zone }
 
@@ -182,6 +183,13 @@ fn check_opens(line: Int, row: DocketRow, owed: [Deadline]) {
   }
 }
 
+// Receipts are matched whatever their letter case, so they couldn't tell two spellings apart.
+fn check_spelling(line: Int, name: Str, first_spelling: Str) {
+  if name != first_spelling {
+    fail BadLine { line, message: "{name} differs from {first_spelling} only in letter case" }
+  }
+}
+
 fn drafts_of(docket: [(Int, DocketRow)], known_zones: Map<Text, Frozen<Zone>>) -> Map<Text, Draft> {
   // A docket is refused just if the rule table doesn't cover a row, a case is in two zones, or a
   // row opens out of turn.
@@ -209,6 +217,8 @@ fn drafts_of(docket: [(Int, DocketRow)], known_zones: Map<Text, Frozen<Zone>>) -
   }
 
   var drafts = Map<Text, Draft>()
+  var numbers = Map<Text, Str>()  // These two have each name's first spelling.
+  var documents = Map<(Str, Text), Str>()
   for at, (line, row) in docket {
     invariant every i in 0..at {
       drafts.get(docket[i].1.case) is some(draft)
@@ -230,6 +240,10 @@ fn drafts_of(docket: [(Int, DocketRow)], known_zones: Map<Text, Frozen<Zone>>) -
     zone = known_zones.get(row.zone)
       else fail BadLine { line, message: "the rule table has no zone {row.zone}" }
     check_covered(line, row.zone, zone, min(row.opens else row.due, row.due), row.due)
+
+    check_spelling(line, row.case, numbers.get_or_insert(names.key(row.case), row.case))
+    document_key = (row.case[..], names.key(row.document))
+    check_spelling(line, row.document, documents.get_or_insert(document_key, row.document))
 
     edit draft = drafts.get_or_insert(row.case, Draft { zone_name: row.zone, zone })
     if draft.zone_name != row.zone {

@@ -112,6 +112,27 @@ test opens_refusal {
   ["1,A,,2027-03-31", "1,B,2027-02-01,2027-02-28", "2,A,2027-02-01,2027-02-28"] => "accepted"
 }
 
+// Each row is `case,document`.
+fn spelling_refusal(lines: [Str]) -> Text {
+  opens_refusal(lines.map(line => "{line},,2027-03-01").map(row => row[..]))
+}
+
+test spelling_refusal {
+  ["a,X", "a,X", "b,X", "A,Y", "A,Y"] => "5: A differs from a only in letter case"
+  ["a,Xy", "b,xY", "a,Z", "a,xY"]     => "5: xY differs from Xy only in letter case"
+  ["a,X", "a,x", "A,X"]               => "3: x differs from X only in letter case"
+  ["a,X", "b,x", "x,A"]               => "accepted"
+  ["é,É", "É,É", "é,é"]               => "accepted"
+  ["a,[", "a,\{", "@,X", "`,X"]       => "accepted"
+}
+
+test "a zone and a column have to be named in their own letter case" {
+  expect docket_refusal("1,GUAM,Answer,2027-03-01") == "2: the rule table has no zone GUAM"
+  expect refusal(() => {
+    _ = parse_docket("CASE,zone,document,due", parse_zones(zone_table))
+  }) == "1: expected a header with the columns case,zone,document,due"
+}
+
 // Each row is `zone,from,until`, with the times as days of January 2027.
 fn from_refusal(lines: [(Str, Int?, Int?)]) -> Text {
   var table = "zone,offset,from,until\n"
