@@ -1,5 +1,6 @@
 // One case: its deadlines, the filings that answer them, and which deadline is next.
 import time { Date }
+import ./names
 import ./zones { Zone }
 
 // What the court's orders have done for a deadline, apart from moving it.
@@ -20,6 +21,8 @@ pub data Deadline {
 pub fn Deadline.accepted_on(self) -> Date? { @relief?.accepted_on }
 
 pub fn Deadline.vacated_on(self) -> Date? { @relief?.vacated_on }
+
+pub fn Deadline.is_for(self, document: Str) -> Bool { names.are_same(@document, document) }
 
 const before_any_date = Int.min_value()
 
@@ -85,6 +88,7 @@ pub fn Deadline.status(self, zone: Zone, now: Moment) -> Status {
 }
 
 pub type Case {
+  pub readonly number: Text,  // As the docket spells it.
   pub readonly zone: Frozen<Zone>,
   pub readonly deadlines: List<Deadline>,
   pub readonly next: Size = 0,  // A position in `deadlines`, or its size if none is unmet.
@@ -113,7 +117,7 @@ pub type Case {
 
 // The deadline is for the document, and is open on the filing's date by the court's clock.
 pub fn Deadline.is_open_to(self, zone: Zone, document: Str, filed_at: Moment) -> Bool {
-  @document == document and @first_day() <= zone.day_at(filed_at)
+  @is_for(document) and @first_day() <= zone.day_at(filed_at)
 }
 
 // A filing belongs to those of the deadlines that are open to it which opened last.
@@ -133,7 +137,7 @@ pub proof fn no_filing_answers_out_of_turn(case: Case, deadline: Deadline, other
   }
 
   claim if deadline.filed_at is some(filed_at)
-      and other.document == deadline.document
+      and other.is_for(deadline.document)
       and other.opens is some(theirs)
       and case.zone.clock_since(theirs, filed_at) >= 0 {
     deadline.opens is some(ours) and theirs <= ours
@@ -142,7 +146,7 @@ pub proof fn no_filing_answers_out_of_turn(case: Case, deadline: Deadline, other
 
 // They're for one document and open together, so the same filings belong to both.
 spec fn Deadline.shares_filings_with(self, other: Deadline) -> Bool {
-  @document == other.document and @first_day() == other.first_day()
+  @is_for(other.document) and @first_day() == other.first_day()
 }
 
 // Of deadlines that share filings, the first one due gets the first that it can take, and so on.
@@ -161,10 +165,10 @@ pub spec fn Case.has_no_filings(self) -> Bool {
 }
 
 // `owed` may be in any order.
-pub fn Case.new(take zone: Frozen<Zone>, owed: [Deadline]) -> Case {
+pub fn Case.new(take number: Text, take zone: Frozen<Zone>, owed: [Deadline]) -> Case {
   proved require every deadline in owed { deadline.filed_at is none }
 
-  claim result.zone == old zone
+  claim result.number == old number and result.zone == old zone
   claim result.deadlines.size == owed.size
 
   // The deadlines are exactly those owed, and those of one day keep their order.
@@ -180,7 +184,7 @@ pub fn Case.new(take zone: Frozen<Zone>, owed: [Deadline]) -> Case {
   deadlines = owed.sorted_by(deadline => deadline.due.day_number())
   has_opens = deadlines.any(deadline => deadline.opens is not none)
   has_vacated = deadlines.any(deadline => deadline.vacated_on() is not none)
-  var case = Case { zone, deadlines, has_opens, has_vacated }
+  var case = Case { number, zone, deadlines, has_opens, has_vacated }
   case.advance()  // The first ones may have been vacated.
   case
 }
@@ -189,7 +193,7 @@ pub fn Case.new(take zone: Frozen<Zone>, owed: [Deadline]) -> Case {
 fn Case.opening_for(self, document: Str, filed_at: Moment) -> Int {
   claim every deadline in @deadlines {
     @belongs_to(deadline, document, filed_at)
-      == (deadline.document == document and deadline.first_day() == result)
+      == (deadline.is_for(document) and deadline.first_day() == result)
   }
 
   var latest = before_any_date
@@ -202,10 +206,10 @@ fn Case.opening_for(self, document: Str, filed_at: Moment) -> Int {
     }
 
     invariant latest == before_any_date or any i in 0..at {
-      @deadlines[i].document == document and @deadlines[i].first_day() == latest
+      @deadlines[i].is_for(document) and @deadlines[i].first_day() == latest
     }
 
-    if deadline.document == document and latest < deadline.first_day() <= day {
+    if deadline.is_for(document) and latest < deadline.first_day() <= day {
       latest = deadline.first_day()
     }
   }
@@ -226,7 +230,7 @@ pub fn Case.has_vacated_place_for(self, document: Str, filed_at: Moment) -> Bool
   @deadlines.any(deadline => {
     deadline.vacated_on() is not none
       and deadline.filed_at is none
-      and deadline.document == document
+      and deadline.is_for(document)
       and deadline.first_day() == opening
   })
 }
@@ -256,8 +260,10 @@ pub spec fn Case.has_no_room_for(self, document: Str, filed_at: Moment) -> Bool 
 }
 
 // How many deadlines this one filing has closed.
-pub spec fn Case.uses_of(self, document: Str, filed_at: Moment) -> Int {
-  @deadlines.count(deadline => deadline.document == document and deadline.filed_at == filed_at)
+pub spec fn Case.uses_of(self, document_key: Str, filed_at: Moment) -> Int {
+  @deadlines.count(
+    deadline => names.key(deadline.document) == document_key and deadline.filed_at == filed_at
+  )
 }
 
 // What one filing may do to one deadline.
@@ -270,7 +276,7 @@ spec fn is_fair_change(
 ) -> Bool {
   after.has_the_terms_of(before)
     // It doesn't touch another document's deadline,
-    and (before.document == document or after.filed_at == before.filed_at)
+    and (before.is_for(document) or after.filed_at == before.filed_at)
     // or undo one that was met,
     and (not before.is_met(zone) or after.is_met(zone))
     // or trade a filing for a later one,
@@ -318,7 +324,7 @@ pub spec fn Case.closed_count(self) -> Int {
 //
 // This leaves `next` alone, so follow it with `advance` before anyone else reads the case.
 pub fn Case.mark(edit self, document: Str, filed_at: Moment) -> Moment? {
-  claim @next == old @next and @zone == old @zone
+  claim @number == old @number and @next == old @next and @zone == old @zone
   claim @deadlines.size == old @deadlines.size
   claim every i in 0..@deadlines.size {
     is_fair_change(@zone, (old @deadlines)[i], @deadlines[i], document, filed_at)
@@ -333,8 +339,9 @@ pub fn Case.mark(edit self, document: Str, filed_at: Moment) -> Moment? {
   // No filing is lost, made up or used twice, and only one that has no place is left over.
   claim every other: Text {
     every moment: Moment {
-      @uses_of(other, moment) + Int(other == document and result == moment)
-        == (old self).uses_of(other, moment) + Int(other == document and filed_at == moment)
+      @uses_of(other, moment) + Int(other == names.key(document) and result == moment)
+        == (old self).uses_of(other, moment)
+          + Int(other == names.key(document) and filed_at == moment)
     }
   }
 
@@ -365,7 +372,7 @@ pub fn Case.mark(edit self, document: Str, filed_at: Moment) -> Moment? {
     // A filing that's pushed on belongs to the same deadlines as the one that took its place.
     invariant every each in old @deadlines {
       (old self).belongs_to(each, document, unplaced)
-        == (each.document == document and each.first_day() == opening)
+        == (each.is_for(document) and each.first_day() == opening)
     }
 
     invariant every i in 0..@deadlines.size {
@@ -375,7 +382,7 @@ pub fn Case.mark(edit self, document: Str, filed_at: Moment) -> Moment? {
     }
 
     invariant every i in 0..at {
-      if (old @deadlines)[i].document == document
+      if (old @deadlines)[i].is_for(document)
           and (old @deadlines)[i].first_day() == opening
           and (old @deadlines)[i].filed_at is some(held) {
         @zone.day_at(held) <= @zone.day_at(unplaced)
@@ -391,7 +398,7 @@ pub fn Case.mark(edit self, document: Str, filed_at: Moment) -> Moment? {
 
     invariant in_filing_order(@zone, @deadlines)
     invariant every i in 0..at {
-      @deadlines[i].document != document
+      not @deadlines[i].is_for(document)
         or @deadlines[i].first_day() != opening
         or @deadlines[i].has_no_room_for(@zone, unplaced)
     }
@@ -407,7 +414,7 @@ pub fn Case.mark(edit self, document: Str, filed_at: Moment) -> Moment? {
       }
     }
 
-    if deadline.document != document or deadline.first_day() != opening { continue }
+    if not deadline.is_for(document) or deadline.first_day() != opening { continue }
     holder = deadline.filed_at else {
       if deadline.was_vacated_before(@zone, unplaced) { continue }
       prove (old self).is_waiting(at, document, filed_at)
@@ -431,7 +438,8 @@ pub spec fn Case.is_up_to_date(self) -> Bool {
 
 // `later` is this case, with the same deadlines, and it still meets all that this one does.
 pub spec fn Case.is_kept_by(self, later: Case) -> Bool {
-  later.zone == @zone
+  later.number == @number
+    and later.zone == @zone
     and later.deadlines.size == @deadlines.size
     and every i, deadline in @deadlines {
       later.deadlines[i].has_the_terms_of(deadline)
@@ -441,7 +449,7 @@ pub spec fn Case.is_kept_by(self, later: Case) -> Bool {
 
 // Moves the case on to its earliest unmet deadline.
 pub fn Case.advance(edit self) {
-  claim @deadlines == old @deadlines and @zone == old @zone
+  claim @number == old @number and @deadlines == old @deadlines and @zone == old @zone
   claim @is_up_to_date()
 
   // No unmet deadline is due before the next one.

@@ -1,7 +1,11 @@
 import ./samples { accepted, changing_zone, date, moment, new_york, vacated }
 
 fn case_owing(owed: [(Text, Text)]) -> Case {
-  Case(Frozen.of(new_york()), owed.map(((document, due)) => Deadline { document, due: date(due) }))
+  Case(
+    "1",
+    Frozen.of(new_york()),
+    owed.map(((document, due)) => Deadline { document, due: date(due) }),
+  )
 }
 
 fn Case.file(edit self, document: Str, filed_at: Str) -> Moment? {
@@ -47,7 +51,8 @@ test "a filing that isn't owed is left over" {
 
 test "a timely filing keeps its place from an earlier late one, when a day ends twice" {
   st_johns = changing_zone(-150, "2010-11-07T02:31:00Z", -210)
-  var case = Case(Frozen.of(st_johns), [Deadline { document: "Answer", due: date("2010-11-06") }])
+  var case =
+    Case("1", Frozen.of(st_johns), [Deadline { document: "Answer", due: date("2010-11-06") }])
   expect case.file("Answer", "2010-11-07T03:00:00Z") is none
   expect case.file("Answer", "2010-11-07T02:30:30Z") == moment("2010-11-07T02:30:30Z")
   expect case.next_due() is none
@@ -57,7 +62,7 @@ test "a timely filing keeps its place from an earlier late one, when a day ends 
 fn after_acceptance(filings: [Str]) -> (Status, Date?) {
   answer = Deadline { document: "Answer", due: date("2027-03-10"), relief: accepted("2027-03-15") }
   reply = Deadline { document: "Reply", due: date("2027-04-01") }
-  var case = Case(Frozen.of(new_york()), [answer, reply])
+  var case = Case("1", Frozen.of(new_york()), [answer, reply])
   for filed_at in filings { _ = case.file("Answer", filed_at) }
   (case.deadlines[0].status(case.zone, moment("2027-03-17T12:00:00Z")), case.next_due())
 }
@@ -77,7 +82,7 @@ fn after_vacating(which: Int, filings: [Str]) -> Text {
   var owed =
     ["2027-01-31", "2027-02-28"].map(due => Deadline { document: "Report", due: date(due) })
   owed[which].relief = vacated("2027-02-05")
-  var case = Case(Frozen.of(new_york()), owed)
+  var case = Case("1", Frozen.of(new_york()), owed)
   for filed_at in filings { _ = case.file("Report", "2027-{filed_at}:00Z") }
   case.deadlines
     .map(each => {
@@ -100,5 +105,5 @@ test after_vacating {
 test "a case doesn't wait on a vacated deadline, even before its first receipt" {
   answer = Deadline { document: "Answer", due: date("2027-03-10"), relief: vacated("2027-03-01") }
   reply = Deadline { document: "Reply", due: date("2027-04-01") }
-  expect Case(Frozen.of(new_york()), [reply, answer]).next_due() == date("2027-04-01")
+  expect Case("1", Frozen.of(new_york()), [reply, answer]).next_due() == date("2027-04-01")
 }

@@ -1,18 +1,28 @@
 // All the cases, and the one step in which a receipt changes them.
 import ./cases { Case, Deadline }
+import ./names
 
 part any_order
 
-// Receipts that agree in all three fields are the same receipt.
 pub data Receipt { case_number: Text, document: Text, filed_at: Moment }
+Receipt is Ordered
 
-// What a reader sees: the whole docket at one instant.
+// Receipts that have the same key are the same receipt.
+fn Receipt.key(self) -> Receipt {
+  Receipt {
+    case_number: names.key(@case_number),
+    document: names.key(@document),
+    filed_at: @filed_at,
+  }
+}
+
+// What a reader sees: the whole docket at one instant. Receipts are as their feeds spelled them.
 pub data Snapshot { cases: Map<Text, Case>, unmatched: List<Receipt>, repeat_count: Int }
 
 pub type Docket {
-  cases: Map<Text, Case>,
-  seen: Set<Receipt> = Set(),
-  unmatched: List<Receipt> = [],
+  cases: Map<Text, Case>,               // By the keys of their numbers.
+  seen: Map<Receipt, Receipt> = Map(),  // Each key, with the spelling of it that sorts first.
+  unmatched: List<Receipt> = [],        // These are keys.
   repeat_count: Int = 0,
 }
   // Each receipt that has arrived is in the ledger exactly once, and no other is there at all.
@@ -91,18 +101,21 @@ fn Docket.mark(edit self, receipt: Receipt) {
     other == receipt.case_number or @cases.get(other) == (old @cases).get(other)
   }
 
-  if not @seen.add(receipt) {
+  key = receipt.key()
+  if edit @seen.get(key) is some(spelling) {
+    if receipt < spelling { spelling = receipt }  // So it doesn't matter which came first.
     @repeat_count += 1
     return
   }
 
-  edit case = @cases.get(receipt.case_number) else {
-    @unmatched.push(receipt)
+  @seen[key] = receipt
+  edit case = @cases.get(key.case_number) else {
+    @unmatched.push(key)
     return
   }
 
-  if case.mark(receipt.document, receipt.filed_at) is some(filed_at) {
-    @unmatched.push(Receipt { ..receipt, filed_at })
+  if case.mark(key.document, key.filed_at) is some(filed_at) {
+    @unmatched.push(Receipt { ..key, filed_at })
   }
 }
 
@@ -123,14 +136,15 @@ fn Docket.advance(edit self, case_number: Str) {
 
   claim identical(self, Docket { ..old self, cases: @cases })
 
-  if edit @cases.get(case_number) is some(case) { case.advance() }
+  if edit @cases.get(names.key(case_number)) is some(case) { case.advance() }
 }
 
 fn Docket.snapshot(self) -> Snapshot {
   claim identical(result.cases, @cases)
   claim result.unmatched == @unmatched and result.repeat_count == @repeat_count
 
-  Snapshot { cases: @cases, unmatched: @unmatched, repeat_count: @repeat_count }
+  unmatched = @unmatched.map(key => @seen[key])
+  Snapshot { cases: @cases, unmatched, repeat_count: @repeat_count }
 }
 
 pub locked port SharedDocket = Docket { mark, advance, snapshot }

@@ -36,7 +36,7 @@ fn sample_docket() -> Docket {
     rows = owed
       .filter(row => row.0 == case)
       .map(row => Deadline { document: row.1.name, due: date(row.2) })
-    (copy case.name, Case(Frozen.of(new_york()), rows))
+    (copy case.name, Case(case.name, Frozen.of(new_york()), rows))
   }))
 }
 

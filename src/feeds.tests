@@ -68,13 +68,13 @@ test "a feed that's missing or has no header is reported, and the rest are read"
   ]
 }
 
-test "receipts differ by a microsecond or a capital letter, but not by less or by spaces" {
+test "receipts differ by a microsecond, but not by less, by spaces or by a capital letter" {
   (numbers, _) = read_feeds([
     ("a", "{header}x,Answer,2027-03-14T12:00:00Z\n x , Answer ,2027-03-14T12:00:00.0000009Z\n"),
     ("b", "{header}x,Answer,2027-03-14T12:00:00.000001Z\nx,answer,2027-03-14T12:00:00Z\n"),
     ("c", "{header}X,Answer,2027-03-14T12:00:00Z\n"),
   ])
-  expect numbers == ["X", "x", "x", "x"]
+  expect numbers == ["X", "x"]
 }
 
 test "a receipt with a blank case or document is a bad line" {

@@ -4,6 +4,7 @@ import unicode
 import ./cases { Case, Deadline, Status }
 import ./docket { Receipt, Snapshot }
 import ./feeds { Problem }
+import ./names
 import ./orders { Order }
 import ./zones { Zone }
 
@@ -25,21 +26,21 @@ spec fn can_still_be_met(case: Case, deadline: Deadline, now: Moment) -> Bool {
     and case.zone.is_timely(now, deadline.due)
 }
 
-fn deadline_row(number: Str, case: Case, deadline: Deadline, now: Moment) -> Row {
-  claim result.size == 4 and result[..3] == [number, deadline.document, "{deadline.due}"]
+fn deadline_row(case: Case, deadline: Deadline, now: Moment) -> Row {
+  claim result.size == 4 and result[..3] == [case.number, deadline.document, "{deadline.due}"]
   claim (result[3] == "met") == deadline.is_met(case.zone)
   claim (result[3] == "accepted") == (deadline.status(case.zone, now) == :accepted)
   claim (result[3] == "vacated") == (deadline.status(case.zone, now) == :vacated)
   claim (result[3] == "pending") == can_still_be_met(case, deadline, now)
 
-  [number, deadline.document, "{deadline.due}", deadline.status(case.zone, now).name]
+  [case.number, deadline.document, "{deadline.due}", deadline.status(case.zone, now).name]
 }
 
-fn deadlines_section(by_number: Map<Text, Case>, now: Moment) -> Text {
+fn deadlines_section(by_key: Map<Text, Case>, now: Moment) -> Text {
   var rows = List<Row>()
-  for number, case in by_number {
+  for _, case in by_key {
     for deadline in case.deadlines {
-      var row = deadline_row(number, case, deadline, now)
+      var row = deadline_row(case, deadline, now)
       if deadline.filed_at is some(moment) { row.push(court_time(case.zone, moment)) }
       rows.push(row)
     }
@@ -48,18 +49,18 @@ fn deadlines_section(by_number: Map<Text, Case>, now: Moment) -> Text {
   section("Deadlines", ["CASE", "DOCUMENT", "DUE", "STATUS", "FILED"], rows)
 }
 
-fn next_rows(number: Str, case: Case, now: Moment) -> List<Row> {
+fn next_rows(case: Case, now: Moment) -> List<Row> {
   spec first_unmet = case.deadlines.find_where(each => each.is_unmet(case.zone))
   spec first_open = case.deadlines.find_where(each => can_still_be_met(case, each, now))
 
   // A case says "(all met)" exactly when it's so.
   claim if case.is_up_to_date() {
-    (result == [[number, "(all met)"]]) == case.deadlines.all(each => each.is_met(case.zone))
+    (result == [[case.number, "(all met)"]]) == case.deadlines.all(each => each.is_met(case.zone))
   }
 
   // It says "(nothing due)" exactly when some aren't met, and yet none is unmet.
   claim if case.is_up_to_date() {
-    (result == [[number, "(nothing due)"]])
+    (result == [[case.number, "(nothing due)"]])
       == (first_unmet is none and case.deadlines.any(each => not each.is_met(case.zone)))
   }
 
@@ -67,9 +68,9 @@ fn next_rows(number: Str, case: Case, now: Moment) -> List<Row> {
   // that's another one, and nothing else.
   claim if case.is_up_to_date() and first_unmet is some(unmet) {
     result
-      == [deadline_row(number, case, case.deadlines[unmet], now)]
+      == [deadline_row(case, case.deadlines[unmet], now)]
         + if first_open is some(open) and open != unmet {
-          [deadline_row(number, case, case.deadlines[open], now)]
+          [deadline_row(case, case.deadlines[open], now)]
         } else {
           []
         }
@@ -77,31 +78,31 @@ fn next_rows(number: Str, case: Case, now: Moment) -> List<Row> {
 
   next = case.next_deadline() else {
     are_all_met = case.deadlines.all(each => each.is_met(case.zone))
-    return [[number, if are_all_met { "(all met)" } else { "(nothing due)" }]]
+    return [[case.number, if are_all_met { "(all met)" } else { "(nothing due)" }]]
   }
 
-  var rows: List<Row> = [deadline_row(number, case, next, now)]
+  var rows: List<Row> = [deadline_row(case, next, now)]
 
   // A missed deadline stays next, and mustn't hide one that can still be met.
   if next.status(case.zone, now) is :missed
       and case.deadlines.first_where(each => each.status(case.zone, now) is :pending)
         is some(upcoming) {
-    rows.push(deadline_row(number, case, upcoming, now))
+    rows.push(deadline_row(case, upcoming, now))
   }
 
   rows
 }
 
-fn next_section(by_number: Map<Text, Case>, now: Moment) -> Text {
+fn next_section(by_key: Map<Text, Case>, now: Moment) -> Text {
   // No case is left out.
   claim section.calls.size == 1
   claim before section(_, _, shown) {
-    every number, case in by_number {
-      every row in next_rows(number, case, now) { shown.has(row) }
+    every _, case in by_key {
+      every row in next_rows(case, now) { shown.has(row) }
     }
   }
 
-  rows = by_number.map((number, case) => next_rows(number, case, now)).flatten()
+  rows = by_key.map((_, case) => next_rows(case, now)).flatten()
   section("Next deadlines", ["CASE", "DOCUMENT", "DUE", "STATUS"], rows)
 }
 
@@ -119,9 +120,9 @@ fn orders_section(orders: [Order]) -> Text {
   section("Orders", ["CASE", "DOCUMENT", "DUE", "ENTERED", "ORDER"], orders.map(order_row).sorted())
 }
 
-fn unmatched_reason(by_number: Map<Text, Case>, receipt: Receipt) -> Text {
-  case = by_number.get(receipt.case_number) else return "unknown case"
-  is_owed = case.deadlines.any(deadline => deadline.document == receipt.document)
+fn unmatched_reason(by_key: Map<Text, Case>, receipt: Receipt) -> Text {
+  case = by_key.get(names.key(receipt.case_number)) else return "unknown case"
+  is_owed = case.deadlines.any(deadline => deadline.is_for(receipt.document))
   if not is_owed { return "no such deadline" }
   if case.has_vacated_place_for(receipt.document, receipt.filed_at) { return "vacated" }
   is_open = case.deadlines.any(

@@ -8,10 +8,10 @@ fn next_shown(filed: [(Text, Int)], today: Int) -> Text {
     Deadline { document: "Brief", due: date("2027-03-14") },
     Deadline { document: "Reply", due: date("2027-03-20") },
   ]
-  var case = Case(Frozen.of(new_york()), owed)
+  var case = Case("1", Frozen.of(new_york()), owed)
   for (document, day) in filed { _ = case.mark(document, moment("2027-03-{day}T17:00:00Z")) }
   case.advance()
-  next_rows("1", case, moment("2027-03-{today}T17:00:00Z")).map(row => row.join(" ")).join("; ")
+  next_rows(case, moment("2027-03-{today}T17:00:00Z")).map(row => row.join(" ")).join("; ")
 }
 
 test next_shown {
@@ -27,10 +27,10 @@ test next_shown {
 
 test "a case whose late filing was accepted has nothing due, but isn't all met" {
   answer = Deadline { document: "Answer", due: date("2027-03-13"), relief: accepted("2027-03-15") }
-  var case = Case(Frozen.of(new_york()), [answer])
+  var case = Case("1", Frozen.of(new_york()), [answer])
   expect case.mark("Answer", moment("2027-03-14T17:00:00Z")) is none
   case.advance()
-  expect next_rows("1", case, moment("2027-03-16T17:00:00Z")) == [["1", "(nothing due)"]]
+  expect next_rows(case, moment("2027-03-16T17:00:00Z")) == [["1", "(nothing due)"]]
 }
 
 // January's report was vacated on January 20, and February's opens on February 15. The last of the
@@ -40,7 +40,7 @@ fn reason_after(days: [Str]) -> Text {
     Deadline { document: "Report", due: date("2027-01-31"), relief: vacated("2027-01-20") },
     Deadline { document: "Report", due: date("2027-02-28"), opens: date("2027-02-15") },
   ]
-  var case = Case(Frozen.of(new_york()), owed)
+  var case = Case("1", Frozen.of(new_york()), owed)
   left_over = days.filter_map(day => case.mark("Report", moment("2027-{day}T17:00:00Z")))
   expect left_over.size == 1
   receipt = Receipt { case_number: "1", document: "Report", filed_at: left_over[0] }

@@ -270,6 +270,7 @@ fn drafts_of(docket: [(Int, DocketRow)], known_zones: Map<Text, Frozen<Zone>>) -
   drafts
 }
 
+// Returns the cases by the keys of their numbers, in the same order.
 pub fn cases_of(drafts: Map<Text, Draft>) -> Map<Text, Case> {
   proved require every _, draft in drafts { draft.has_no_filings() }
 
@@ -284,5 +285,7 @@ pub fn cases_of(drafts: Map<Text, Draft>) -> Map<Text, Case> {
       }
   }
 
-  Map.of_pairs(drafts.map((number, draft) => (copy number, Case(draft.zone, draft.owed))))
+  Map.of_pairs(
+    drafts.map((number, draft) => (names.key(number), Case(number, draft.zone, draft.owed)))
+  )
 }
