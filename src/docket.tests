@@ -17,7 +17,7 @@ table Time       | utc: Str               | local_date: Str {
   march_15_first | "2027-03-15T04:00:00Z" | "2027-03-15"
 }
 
-data Filing { case: CaseName, document: Document, at: Time }
+data Filing { case: CaseName, document: Document, at: Time, is_in_capitals: Bool = false }
 
 const owed: List<(CaseName, Document, Text)> = [
   (:a, :report, "2027-03-13"),
@@ -28,7 +28,13 @@ const owed: List<(CaseName, Document, Text)> = [
 ]
 
 fn Filing.receipt(self) -> Receipt {
-  Receipt { case_number: @case.name, document: @document.name, filed_at: moment(@at.utc) }
+  spelled = [@case.name, @document.name].map(name => if @is_in_capitals {
+    name.upper_ascii()
+  } else {
+    copy name
+  })
+
+  Receipt { case_number: spelled[0], document: spelled[1], filed_at: moment(@at.utc) }
 }
 
 fn sample_docket() -> Docket {
@@ -65,9 +71,14 @@ fn view_of(seen: Snapshot) -> View {
 }
 
 // The model takes all the filings at once, so it can't depend on their order. Each deadline in
-// turn takes the earliest filing of its document that's left.
+// turn takes the earliest filing of its document that's left. One that came in both spellings is
+// shown in capitals.
 fn model_view(filings: [Filing]) -> View {
-  var left = Set.of(filings).keys().sorted_by(filing => Int(filing.at))
+  distinct = Set.of(filings.map(filing => {
+    Filing { ..filing, is_in_capitals: filings.has(Filing { ..filing, is_in_capitals: true }) }
+  }))
+
+  var left = distinct.keys().sorted_by(filing => Int(filing.at))
   var view = View { repeat_count: filings.size - left.size }
   for (case, document, due) in owed {
     found = left.find_where(filing => filing.case == case and filing.document == document)
@@ -155,4 +166,12 @@ test "a reader never sees half a step, while two feeds race with the same receip
     :ingest(Filing { case: :b, document: :answer, at: :march_13_noon }),
   ]
   simulate(only: [], () => expect_some_order_explains([feed, feed, [:look, :look, :look]]))
+}
+
+test "two feeds that race with one receipt in two spellings meet only one deadline" {
+  feeds: List<List<Request>> = [false, true].map(is_in_capitals => [
+    :ingest(Filing { case: :a, document: :report, at: :march_13_last, is_in_capitals }),
+    :ingest(Filing { case: :a, document: :letter, at: :march_13_last, is_in_capitals }),
+  ])
+  simulate(only: [], () => expect_some_order_explains(feeds + [[:look, :look]]))
 }

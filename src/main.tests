@@ -173,7 +173,7 @@ test "a docket is refused at its first date that's older than the rule table" (
 // The rows that show a status, without their filing times.
 fn verdicts(ledger: Str) -> List<Text> {
   ledger.lines()
-    .filter(line => line.starts_with("a ") or line.starts_with("b "))
+    .filter(line => line.starts_with("a ") or line.starts_with("B "))
     .map(line => { line.words().list().first_items(4).join(" ") })
 }
 

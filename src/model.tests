@@ -13,15 +13,33 @@ pub table Court | before: Int | change: Int  | after: Int | rows: (Str, Str) {
   guam          | 600         | 0            | 600        | ("+10:00", "+10:00")
 }
 
-pub type CaseName = a | b
-pub type Document = answer | report
+// `listed` is how the docket and the orders spell each name.
+pub table CaseName | listed: Str {
+  a                | "a"
+  b                | "B"
+}
+
+pub table Document | listed: Str {
+  answer           | "answer"
+  report           | "Report"
+}
+
+pub type Spelling = as_listed | capitals | small
 pub type Day = Int where 0 <= it <= 2  // In days after March 13.
 
 pub data Owed { case: CaseName, document: Document, due: Day, opens: Day? }
 
 // A moment when a day ends by one of a court's two offsets, or the second before.
 pub data Time { day: Day, is_by_old_offset: Bool, is_just_before: Bool }
-pub data Filing { case: CaseName, document: Document, at: Time, is_in_first_feed: Bool }
+
+pub data Filing {
+  case: CaseName,
+  document: Document,
+  at: Time,
+  is_in_first_feed: Bool,
+  case_spelling: Spelling = :as_listed,
+  document_spelling: Spelling = :as_listed,
+}
 
 pub data Night { courts: [Court; 2], docket: List<Owed>, filings: List<Filing>, now: Time }
 
@@ -33,6 +51,18 @@ pub type RowNumber = Int where 0 <= it <= 5
 pub data Order { row: RowNumber, entered: OrderDay, ruling: Ruling }
 
 data Receipt { case: CaseName, document: Document, at: Int }
+
+fn Spelling.of(self, listed: Str) -> Text {
+  match self {
+    :as_listed => copy listed
+    :capitals => listed.upper_ascii()
+    :small => listed.lower_ascii()
+  }
+}
+
+fn Filing.names(self) -> (Text, Text) {
+  (@case_spelling.of(@case.listed), @document_spelling.of(@document.listed))
+}
 
 fn Time.seconds(self, court: Court) -> Int {
   offset = if @is_by_old_offset { court.before } else { court.after }
@@ -198,7 +228,7 @@ pub fn Night.docket_file(self) -> Text {
     + @docket
       .map(owed => {
         opens = owed.opens.map(day => date(day)) else ""
-        "{owed.case.name},{@court(owed.case).name},{owed.document.name},{date(owed.due)},{opens}\n"
+        "{owed.case.listed},{@court(owed.case).name},{owed.document.listed},{date(owed.due)},{opens}\n"
       })
       .join("")
 }
@@ -208,7 +238,7 @@ pub fn Night.orders_file(self, orders: [Order]) -> Text {
   for order in orders {
     owed = @named_by(order)
     entered = date(order.entered)
-    file.add("{owed.case.name},{owed.document.name},{date(owed.due)},")
+    file.add("{owed.case.listed},{owed.document.listed},{date(owed.due)},")
     file.add(match order.ruling {
       :moved(day) => "moved,{entered},{date(day)}\n"
       :vacated => "vacated,{entered},\n"
@@ -224,7 +254,7 @@ pub fn Night.feed_file(self, is_first: Bool) -> Text {
     + @filings
       .filter(each => each.is_in_first_feed == is_first)
       .map(each => {
-        "{each.case.name},{each.document.name},{utc(@receipt(each).at)}\n"
+        "{each.names().0},{each.names().1},{utc(@receipt(each).at)}\n"
       })
       .join("")
 }
@@ -271,11 +301,16 @@ fn Night.judge(self, case: CaseName, orders: [Order], edit left: List<Receipt>) 
       "missed"
     }
 
-    row = "{case.name} {owed.document.name} {date(due)} {status}"
+    row = "{case.listed} {owed.document.listed} {date(due)} {status}"
     judged.push(Verdict { owed, row, status, filed: filed_at.map(at => court.clock(at)) else "" })
   }
 
   judged
+}
+
+// Of the ways in which the feeds spelled the receipt, the one that sorts first.
+fn Night.shown(self, receipt: Receipt) -> (Text, Text) {
+  @filings.filter(each => @receipt(each) == receipt).map(each => each.names()).sorted()[0]
 }
 
 fn Night.unmatched_line(self, receipt: Receipt, all: [Verdict]) -> Text {
@@ -292,12 +327,12 @@ fn Night.unmatched_line(self, receipt: Receipt, all: [Verdict]) -> Text {
     "no such deadline"
   }
 
-  "{utc(receipt.at)} {reason} {receipt.case.name}, {receipt.document.name}"
+  "{utc(receipt.at)} {reason} {@shown(receipt).0}, {@shown(receipt).1}"
 }
 
 fn Night.order_line(self, order: Order) -> Text {
   owed = @named_by(order)
-  "{owed.case.name} {owed.document.name} {date(owed.due)} {date(order.entered)} "
+  "{owed.case.listed} {owed.document.listed} {date(owed.due)} {date(order.entered)} "
     + match order.ruling {
       :moved(day) => "moved to {date(day)}"
       :vacated => "vacated"
@@ -319,7 +354,7 @@ pub fn Night.ledger(self, given: List<Order>? = none) -> List<Text> {
     judged = @judge(case, orders, edit left)
     unmet = judged.filter(each => each.status is "missed" | "pending").map(each => each.row)
     why_none = if judged.all(each => each.status == "met") { "all met" } else { "nothing due" }
-    next.push(unmet.first() else "{case.name} ({why_none})")
+    next.push(unmet.first() else "{case.listed} ({why_none})")
     if unmet.first_where(row => row.ends_with("pending")) is some(row)
         and unmet[0].ends_with("missed") {
       next.push(row)
@@ -331,7 +366,7 @@ pub fn Night.ledger(self, given: List<Order>? = none) -> List<Text> {
   totals = ["met", "missed", "pending", "accepted", "vacated"].first_items(
     if given is none { 3 } else { 5 }
   ).map(status => "{all.count(each => each.status == status)} {status}")
-  left.sort_by(each => (each.at, Int(each.case), Int(each.document)))
+  left.sort_by(each => (each.at, @shown(each)))
   repeats = @filings.size - distinct.size
   [
     "Ledger at {@now_text()}",

@@ -4,6 +4,7 @@
 The deadlines are on and beside the days when clocks change, and the filings are close to midnight.
 The number of cases is the first argument. Half as many again have deadlines that open.
 The ledger is checked without court orders, and then with about one for each deadline.
+Each receipt, and each repeat of it, is in a letter case of its own.
 """
 import os
 import random
@@ -50,6 +51,10 @@ def filing_near_midnight(zone, due):
     midnight = datetime(due.year, due.month, due.day, tzinfo=zone) + timedelta(days=1)
     seconds = rng.choice([-3600, -1800, 0, 1800, 3600]) + rng.choice([-1, 0])
     return midnight.astimezone(timezone.utc) + timedelta(seconds=seconds)
+
+
+def respelled(name):
+    return rng.choice([name, name.upper(), name.lower()])
 
 
 def opening_for(owed, document, day):
@@ -106,14 +111,15 @@ def judge(case, zone, owed, filed, orders):
 rng = random.Random(1)
 table = {name: list(periods(ZoneInfo(name))) for name in ZONES}
 docket, receipts, cases = [], [], []
-for case in map(str, range(CASES + CASES // 2)):
+for number in range(CASES + CASES // 2):
+    case = f"Cv-{number}"
     zone = ZoneInfo(rng.choice(ZONES))
     changes = [until.astimezone(zone).date() for _, until in table[zone.key][:-1]]
     owed = [(rng.choice(["Answer", "Report"]), rng.choice(changes) + timedelta(rng.randint(-1, 1)))
             for _ in range(5)]
     filed = {(document, filing_near_midnight(zone, due))
              for document, due in owed for _ in range(rng.choice([0, 1, 1, 1, 2]))}
-    has_opens = int(case) >= CASES
+    has_opens = number >= CASES
     owed = [(document, due, due if has_opens else date.min) for document, due in owed]
     docket += [(case, zone.key, document, due, opens if has_opens else "")
                for document, due, opens in owed]
@@ -123,6 +129,7 @@ for case in map(str, range(CASES + CASES // 2)):
 repeats = rng.sample(receipts, len(receipts) // 2)
 receipts += repeats
 rng.shuffle(receipts)
+receipts = [(respelled(case), respelled(document), time) for case, document, time in receipts]
 feeds = [f"feed{n}.csv" for n in range(FEEDS)]
 for n, name in enumerate(feeds):
     write_csv(name, "case,document,filed_at", receipts[n::FEEDS])
@@ -154,6 +161,9 @@ def check_ledger(orders, *options):
     assert printed[0] == deadline_rows
     assert printed[1] == next_rows
     assert len(printed[-1]) == unmatched
+    shown = [(time, *names.split(", ")) for time, _, names in printed[-1]]
+    assert shown == sorted(shown)
+    assert set(shown) <= {(time, case, document) for case, document, time in receipts}
     return printed[2:-1]
 
 
