@@ -25,15 +25,17 @@ pub type Docket {
   unmatched: List<Receipt> = [],        // These are keys.
   repeat_count: Int = 0,
 }
+  claim every key, case in @cases { key == names.key(case.number) }
+  claim every key, spelling in @seen { key == spelling.key() }
   // Each receipt that has arrived is in the ledger exactly once, and no other is there at all.
-  claim every receipt: Receipt {
-    @deadlines_closed_by(receipt) + @unmatched.count_of(receipt) == Int(@seen.has(receipt))
+  claim every key: Receipt {
+    @deadlines_closed_by(key) + @unmatched.count_of(key) == Int(@seen.has(key))
   }
   // A receipt is unmatched only if every deadline that it belongs to was closed by an earlier
   // filing, or vacated on an earlier day.
-  claim every receipt in @unmatched {
-    if @cases.get(receipt.case_number) is some(case) {
-      case.has_no_room_for(receipt.document, receipt.filed_at)
+  claim every key in @unmatched {
+    if @cases.get(key.case_number) is some(case) {
+      case.has_no_room_for(key.document, key.filed_at)
     }
   }
   // No deadline is added, dropped or moved, and one that was met stays met.
@@ -45,30 +47,82 @@ spec fn Docket.is_kept_by(self, later: Docket) -> Bool {
   }
 }
 
+proof fn keeping_adds_up(first: Docket, second: Docket, third: Docket) {
+  require first.is_kept_by(second), second.is_kept_by(third)
+
+  claim first.is_kept_by(third)
+}
+
 spec fn Docket.is_up_to_date(self) -> Bool {
   every _, case in @cases { case.is_up_to_date() }
 }
 
-spec fn Docket.deadlines_closed_by(self, receipt: Receipt) -> Int {
-  case = @cases.get(receipt.case_number) else return 0
-  case.uses_of(receipt.document, receipt.filed_at)
+spec fn Docket.deadlines_closed_by(self, key: Receipt) -> Int {
+  case = @cases.get(key.case_number) else return 0
+  case.uses_of(key.document, key.filed_at)
 }
 
 // The harm to rule out: a deadline is shown as unmet while a timely receipt that belongs to it is
-// set aside.
-pub proof fn no_timely_receipt_goes_to_waste(docket: Docket, receipt: Receipt, deadline: Deadline) {
-  require docket.unmatched.has(receipt)
+// set aside, in whatever letter case.
+pub proof fn no_timely_receipt_goes_to_waste(
+  docket: Docket,
+  receipt: Receipt,
+  case: Case,
+  deadline: Deadline,
+) {
+  require docket.cases.values().has(case)
 
-  claim if docket.cases.get(receipt.case_number) is some(case)
+  claim if docket.snapshot().unmatched.has(receipt)
+      and names.are_same(case.number, receipt.case_number)
       and case.deadlines.has(deadline)
       and case.belongs_to(deadline, receipt.document, receipt.filed_at) {
     deadline.is_met(case.zone)
       or deadline.was_vacated_before(case.zone, receipt.filed_at)
       or not case.zone.is_timely(receipt.filed_at, deadline.due)
   }
+
+  prove docket.cases.get(names.key(case.number)) == case
+
+  if docket.snapshot().unmatched.has(receipt) and names.are_same(case.number, receipt.case_number) {
+    key = receipt.key()
+    prove docket.unmatched.has(key)
+    prove case.has_no_room_for(key.document, key.filed_at)
+    prove case.has_no_room_for(receipt.document, receipt.filed_at)
+  }
+}
+
+// The harm to rule out: a deadline has a filing that no receipt for its case and document gave it.
+pub proof fn only_its_own_receipt_answers_a_deadline(
+  start: Docket,
+  receipts: [Receipt],
+  case: Case,
+  deadline: Deadline,
+) {
+  require start.seen.is_empty(), case.deadlines.has(deadline)
+
+  claim if start.after(receipts) returns docket
+      and docket.cases.values().has(case)
+      and deadline.filed_at is some(filed_at) {
+    any receipt in receipts {
+      receipt.filed_at == filed_at
+        and names.are_same(receipt.case_number, case.number)
+        and names.are_same(receipt.document, deadline.document)
+    }
+  }
+
+  if start.after(receipts) returns docket
+      and docket.cases.values().has(case)
+      and deadline.filed_at is some(filed_at) {
+    key = Receipt { case_number: case.number, document: deadline.document, filed_at }.key()
+    prove docket.cases.get(key.case_number) == case
+    prove docket.deadlines_closed_by(key) > 0
+    prove docket.seen.has(key)
+    prove receipts.has(docket.seen[key])
+  }
 }
 
 pub fn Docket.new(take cases: Map<Text, Case>) -> Docket {
+  proved require every key, case in cases { key == names.key(case.number) }
   proved require every _, case in cases { case.has_no_filings() and case.is_up_to_date() }
 
   claim identical(result.cases, old cases)
@@ -79,26 +133,27 @@ pub fn Docket.new(take cases: Map<Text, Case>) -> Docket {
 }
 
 fn Docket.mark(edit self, receipt: Receipt) {
-  // A receipt is remembered for good, and marks nothing the second time.
-  claim every other: Receipt {
-    @seen.has(other) == (other == receipt or (old @seen).has(other))
-  }
+  spec own = receipt.key()
 
-  claim if (old @seen).has(receipt) {
+  // A receipt is remembered for good, and marks nothing the second time, however it's spelled.
+  claim @seen.get(own) == min((old @seen).get(own) else receipt, receipt)
+  claim every other: Receipt { other == own or @seen.get(other) == (old @seen).get(other) }
+
+  claim if (old @seen).has(own) {
     identical(@cases, old @cases) and @unmatched == old @unmatched
   }
 
-  claim @repeat_count == old @repeat_count + Int((old @seen).has(receipt))
+  claim @repeat_count == old @repeat_count + Int((old @seen).has(own))
 
   // No receipt is lost or used twice: a new one adds one closed deadline or one unmatched receipt.
-  claim if not (old @seen).has(receipt) {
-    @closed_count(receipt.case_number) + @unmatched.size
-      == (old self).closed_count(receipt.case_number) + old @unmatched.size + 1
+  claim if not (old @seen).has(own) {
+    @closed_count(own.case_number) + @unmatched.size
+      == (old self).closed_count(own.case_number) + old @unmatched.size + 1
   }
 
   // It never touches another case.
   claim every other: Text {
-    other == receipt.case_number or @cases.get(other) == (old @cases).get(other)
+    other == own.case_number or @cases.get(other) == (old @cases).get(other)
   }
 
   key = receipt.key()
@@ -119,19 +174,19 @@ fn Docket.mark(edit self, receipt: Receipt) {
   }
 }
 
-spec fn Docket.closed_count(self, case_number: Str) -> Int {
-  if @cases.get(case_number) is some(case) { case.closed_count() } else { 0 }
+spec fn Docket.closed_count(self, case_key: Str) -> Int {
+  if @cases.get(case_key) is some(case) { case.closed_count() } else { 0 }
 }
 
 fn Docket.advance(edit self, case_number: Str) {
-  claim if (old @cases).get(case_number) is some(before) {
-    @cases.get(case_number) is some(case)
+  claim if (old @cases).get(names.key(case_number)) is some(before) {
+    @cases.get(names.key(case_number)) is some(case)
       and case.is_up_to_date()
       and case.deadlines == before.deadlines
   }
 
   claim every other: Text {
-    other == case_number or @cases.get(other) == (old @cases).get(other)
+    other == names.key(case_number) or @cases.get(other) == (old @cases).get(other)
   }
 
   claim identical(self, Docket { ..old self, cases: @cases })
@@ -141,7 +196,8 @@ fn Docket.advance(edit self, case_number: Str) {
 
 fn Docket.snapshot(self) -> Snapshot {
   claim identical(result.cases, @cases)
-  claim result.unmatched == @unmatched and result.repeat_count == @repeat_count
+  claim result.unmatched.size == @unmatched.size and result.repeat_count == @repeat_count
+  claim every i, key in @unmatched { @seen.get(key) == result.unmatched[i] }
 
   unmatched = @unmatched.map(key => @seen[key])
   Snapshot { cases: @cases, unmatched, repeat_count: @repeat_count }
@@ -164,6 +220,17 @@ pub fn ingest(receipt: Receipt) {
 
 pub fn snapshot() -> Snapshot { SharedDocket.snapshot() }
 
+// It has seen what `start` had and `receipts`, and no others, each in its first spelling by text.
+spec fn Docket.has_seen(self, start: Docket, receipts: [Receipt]) -> Bool {
+  (every key, spelling in @seen { start.seen.get(key) == spelling or receipts.has(spelling) })
+    and (every key, earlier in start.seen {
+      @seen.get(key) is some(spelling) and spelling <= earlier
+    })
+    and every receipt in receipts {
+      @seen.get(receipt.key()) is some(spelling) and spelling <= receipt
+    }
+}
+
 // What `ingest` makes of a docket, one receipt after another. Only proofs and tests call this.
 pub fn Docket.after(self, receipts: [Receipt]) -> Docket {
   // Once a receipt has been taken in, every case's next deadline is its earliest unmet one.
@@ -171,19 +238,21 @@ pub fn Docket.after(self, receipts: [Receipt]) -> Docket {
   claim @is_kept_by(result)
 
   // Every receipt is taken in, and counts as either new or a repeat.
-  claim every receipt: Receipt {
-    result.seen.has(receipt) == (@seen.has(receipt) or receipts.has(receipt))
-  }
-
+  claim result.has_seen(self, receipts)
   claim result.seen.size + result.repeat_count == @seen.size + @repeat_count + receipts.size
 
   var docket = copy self
   for at, receipt in receipts {
     invariant docket.seen.size + docket.repeat_count == @seen.size + @repeat_count + at
     invariant @is_kept_by(docket)
+    invariant docket.has_seen(self, receipts[..at])
 
+    spec earlier = docket
     docket.mark(receipt)
+    proof keeping_adds_up(self, earlier, docket)
+    spec marked = docket
     docket.advance(receipt.case_number)
+    proof keeping_adds_up(self, marked, docket)
   }
 
   docket

@@ -142,6 +142,21 @@ spec fn DocketRow.opens_in_turn(self, docket: [(Int, DocketRow)]) -> Bool {
   }
 }
 
+// The rows spell one case number in two ways, or one document of a case.
+spec fn DocketRow.is_respelling_of(self, other: DocketRow) -> Bool {
+  if @case == other.case {
+    @document != other.document and names.are_same(@document, other.document)
+  } else {
+    names.are_same(@case, other.case)
+  }
+}
+
+pub spec fn have_their_own_keys(drafts: Map<Text, Draft>) -> Bool {
+  every a, _ in drafts {
+    every b, _ in drafts { a == b or names.key(a) != names.key(b) }
+  }
+}
+
 // Fails unless the rule table covers the days from `first` to `last`.
 pub fn check_covered(line: Int, zone_name: Str, zone: Zone, first: Date, last: Date) {
   if not zone.covers(last) {
@@ -191,14 +206,17 @@ fn check_spelling(line: Int, name: Str, first_spelling: Str) {
 }
 
 fn drafts_of(docket: [(Int, DocketRow)], known_zones: Map<Text, Frozen<Zone>>) -> Map<Text, Draft> {
-  // A docket is refused just if the rule table doesn't cover a row, a case is in two zones, or a
-  // row opens out of turn.
+  // A docket is refused just if the rule table doesn't cover a row, a case is in two zones, a name
+  // has two spellings, or a row opens out of turn.
   claim succeeds == every (_, row) in docket {
     known_zones.get(row.zone) is some(zone)
       and row.is_covered_by(zone)
       and every (_, other) in docket { other.case != row.case or other.zone == row.zone }
+      and every (_, other) in docket { not row.is_respelling_of(other) }
       and row.opens_in_turn(docket)
   }
+
+  claim if succeeds { have_their_own_keys(result) }
 
   // Each row is one deadline of its case, judged in the zone that it names, and there are no
   // others.
@@ -234,6 +252,22 @@ fn drafts_of(docket: [(Int, DocketRow)], known_zones: Map<Text, Frozen<Zone>>) -
     invariant every number, draft in drafts {
       every owed: Deadline {
         draft.owed.count_of(owed) == times_listed(docket[..at], number, owed)
+      }
+    }
+
+    invariant every i in 0..at {
+      numbers.get(names.key(docket[i].1.case)) == docket[i].1.case[..]
+        and documents.get((docket[i].1.case[..], names.key(docket[i].1.document)))
+          == docket[i].1.document[..]
+    }
+
+    invariant every key, number in numbers {
+      key == names.key(number) and any i in 0..at { docket[i].1.case == number }
+    }
+
+    invariant every key, document in documents {
+      key.1 == names.key(document) and any i in 0..at {
+        docket[i].1.case == key.0 and docket[i].1.document == document
       }
     }
 
@@ -273,16 +307,20 @@ fn drafts_of(docket: [(Int, DocketRow)], known_zones: Map<Text, Frozen<Zone>>) -
 // Returns the cases by the keys of their numbers, in the same order.
 pub fn cases_of(drafts: Map<Text, Draft>) -> Map<Text, Case> {
   proved require every _, draft in drafts { draft.has_no_filings() }
+  proved require have_their_own_keys(drafts)
 
   // Each draft becomes one case, with the same zone and deadlines, and there are no others.
-  claim every number: Text { result.has(number) == drafts.has(number) }
-  claim every number, case in result {
-    case.zone == drafts[number].zone
+  claim every number, _ in drafts {
+    result.get(names.key(number)) is some(case) and case.number == number
+  }
+
+  claim every key, case in result {
+    key == names.key(case.number)
+      and drafts.get(case.number) is some(draft)
+      and case.zone == draft.zone
       and case.has_no_filings()
       and case.is_up_to_date()
-      and every owed: Deadline {
-        case.deadlines.count_of(owed) == drafts[number].owed.count_of(owed)
-      }
+      and every owed: Deadline { case.deadlines.count_of(owed) == draft.owed.count_of(owed) }
   }
 
   Map.of_pairs(
