@@ -47,12 +47,6 @@ spec fn Docket.is_kept_by(self, later: Docket) -> Bool {
   }
 }
 
-proof fn keeping_adds_up(first: Docket, second: Docket, third: Docket) {
-  require first.is_kept_by(second), second.is_kept_by(third)
-
-  claim first.is_kept_by(third)
-}
-
 spec fn Docket.is_up_to_date(self) -> Bool {
   every _, case in @cases { case.is_up_to_date() }
 }
@@ -145,6 +139,8 @@ fn Docket.mark(edit self, receipt: Receipt) {
 
   claim @repeat_count == old @repeat_count + Int((old @seen).has(own))
 
+  claim @seen.size == (old @seen).size + Int(not (old @seen).has(own))
+
   // No receipt is lost or used twice: a new one adds one closed deadline or one unmatched receipt.
   claim if not (old @seen).has(own) {
     @closed_count(own.case_number) + @unmatched.size
@@ -163,6 +159,7 @@ fn Docket.mark(edit self, receipt: Receipt) {
     return
   }
 
+  prove names.key(key.document) == key.document
   @seen[key] = receipt
   edit case = @cases.get(key.case_number) else {
     @unmatched.push(key)
@@ -231,6 +228,22 @@ spec fn Docket.has_seen(self, start: Docket, receipts: [Receipt]) -> Bool {
     }
 }
 
+fn Docket.after_one(self, receipt: Receipt) -> Docket {
+  claim if @is_up_to_date() { result.is_up_to_date() }
+  claim @is_kept_by(result)
+  claim result.seen.get(receipt.key()) == min(@seen.get(receipt.key()) else receipt, receipt)
+  claim every other: Receipt {
+    other == receipt.key() or result.seen.get(other) == @seen.get(other)
+  }
+
+  claim result.seen.size + result.repeat_count == @seen.size + @repeat_count + 1
+
+  var docket = copy self
+  docket.mark(receipt)
+  docket.advance(receipt.case_number)
+  docket
+}
+
 // What `ingest` makes of a docket, one receipt after another. Only proofs and tests call this.
 pub fn Docket.after(self, receipts: [Receipt]) -> Docket {
   // Once a receipt has been taken in, every case's next deadline is its earliest unmet one.
@@ -245,14 +258,10 @@ pub fn Docket.after(self, receipts: [Receipt]) -> Docket {
   for at, receipt in receipts {
     invariant docket.seen.size + docket.repeat_count == @seen.size + @repeat_count + at
     invariant @is_kept_by(docket)
+    invariant if @is_up_to_date() { docket.is_up_to_date() }
     invariant docket.has_seen(self, receipts[..at])
 
-    spec earlier = docket
-    docket.mark(receipt)
-    proof keeping_adds_up(self, earlier, docket)
-    spec marked = docket
-    docket.advance(receipt.case_number)
-    proof keeping_adds_up(self, marked, docket)
+    docket = docket.after_one(receipt)
   }
 
   docket
