@@ -41,7 +41,6 @@ pub proof fn letter_case_does_not_matter(start: Docket, receipts: [Receipt], res
 
   if start.after(receipts) returns a and start.after(respelled) returns b {
     prove saw_the_same(a, b)
-    prove Set.of(a.seen.keys()) == Set.of(b.seen.keys())
     prove a.seen.size == b.seen.size
     dockets_agree(start, a, b)
   }
@@ -122,6 +121,8 @@ proof fn next_filing_is_no_later(a: Docket, b: Docket, number: Text, at: Int) {
     prove ours.belongs_to(ours.deadlines[at], document, filed_at)
     prove theirs.belongs_to(theirs.deadlines[at], document, filed_at)
     prove a.deadlines_closed_by(receipt) == 1
+
+    // It's used once, so no earlier deadline has it.
     prove every i in 0..at {
       not ours.deadlines[i].is_for(document) or ours.deadlines[i].filed_at != filed_at
     }

@@ -75,11 +75,8 @@ pub proof fn no_timely_receipt_goes_to_waste(
       or not case.zone.is_timely(receipt.filed_at, deadline.due)
   }
 
-  prove docket.cases.get(names.key(case.number)) == case
-
   if docket.snapshot().unmatched.has(receipt) and names.are_same(case.number, receipt.case_number) {
     key = receipt.key()
-    prove docket.unmatched.has(key)
     prove case.has_no_room_for(key.document, key.filed_at)
     prove case.has_no_room_for(receipt.document, receipt.filed_at)
   }
@@ -108,10 +105,7 @@ pub proof fn only_its_own_receipt_answers_a_deadline(
       and docket.cases.values().has(case)
       and deadline.filed_at is some(filed_at) {
     key = Receipt { case_number: case.number, document: deadline.document, filed_at }.key()
-    prove docket.cases.get(key.case_number) == case
-    prove docket.deadlines_closed_by(key) > 0
-    prove docket.seen.has(key)
-    prove receipts.has(docket.seen[key])
+    prove receipts.has(docket.seen[key])  // This is the receipt.
   }
 }
 
