@@ -45,6 +45,19 @@ Each is CSV in UTF-8, with a header and then one record on each line. See [sampl
 [NOTES.md](NOTES.md) says how early, late and repeated filings are treated, and what each kind of
 order does.
 
+## How names are matched
+- A receipt's case number and document match the docket's whatever their letter case, so
+  `1:27-CV-0103, ANSWER` answers `1:27-cv-0103, Answer`. That covers the letters A to Z only. `É`
+  and `é` differ, and so do punctuation and spaces inside a name.
+- Receipts that differ only in letter case are one receipt, and all but one count as repeats.
+- "Receipts that matched nothing" shows each as its feed spelled it, so you can search the feed for
+  it. If it came in several spellings, that's the one that sorts first, and capitals come first. The
+  other sections have the docket's spelling.
+- A docket is refused if two of its case numbers differ only in letter case, or two documents of one
+  case do. Different cases may spell a document differently.
+- An order has to name its deadline exactly as the docket does. Zones and the names of columns have
+  to match exactly too.
+
 ## Limits
 The first four can give a wrong ledger with exit code 0.
 - **Without `opens`,** a document's filings answer its deadlines in order. So a correction to
@@ -73,8 +86,8 @@ ledger, before they're laid out.
   23:59:59 is timely and 00:00:00 is late, whenever the clocks change.
 - A docket is refused just if it names an unknown zone, puts a case in two, has a `due` or `opens`
   date that begins before its zone starts, has a due date whose zone ends before 01:00 the next day,
-  or has a row that opens after it's due, or by the due date of one for the same case and document
-  that opens earlier.
+  spells a case number or one case's document in two ways, or has a row that opens after it's due,
+  or by the due date of one for the same case and document that opens earlier.
 - For a date that's accepted, what the clocks do after the table ends can't change whether a filing
   is timely, unless they go back by more than an hour. Nor can what they did before a zone's `from`,
   unless they were more than a day ahead, and that can't let a deadline open early either.
@@ -91,8 +104,16 @@ ledger, before they're laid out.
   not be the one that the filer meant (see Limits).
 - A receipt is unmatched only if none of the deadlines that it belongs to is left for it. So no
   deadline is unmet while a timely receipt that belongs to it is unmatched.
-- A receipt that arrives twice, with exactly the same case, document and time, marks nothing the
-  second time, and counts as one repeat.
+- A receipt that arrives twice, with the same case, document and time in any letter case, marks
+  nothing the second time, and counts as one repeat.
+
+**Letter case**
+- Two names match exactly when they differ by nothing but the case of the letters A to Z.
+- A deadline's filing is always that of a receipt whose case number and document match its own.
+- Changing the letter case of any receipts changes no filing, no next deadline, and neither which
+  receipts are unmatched nor how many are repeats.
+- An unmatched receipt is kept in a spelling that it arrived in: the one that sorts first, whatever
+  their order. That the ledger then prints it so is only tested.
 
 **Court orders**
 - A deadline is accepted or vacated only by an order that names it as the docket has it, and then
@@ -134,6 +155,7 @@ ledger, before they're laid out.
 - Laying out the ledger, with its totals, filing times, reasons for unmatched receipts and other
   sections, in an order that doesn't depend on the feeds' or the orders'. Whole ledgers for
   generated dockets in four zones are compared with a plain model's, and one of 150,000 deadlines
-  around real clock changes with Python's time zones, both with orders and without.
+  around real clock changes with Python's time zones, both with orders and without. Their receipts
+  are in mixed letter case.
 - The exit codes, including when reads and writes fail, and feeds that are pipes or are given
   more than once.
