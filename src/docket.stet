@@ -222,6 +222,7 @@ spec fn Docket.has_seen(self, start: Docket, receipts: [Receipt]) -> Bool {
     }
 }
 
+// One step of `Docket.after`, apart so that the loop needs only these claims.
 fn Docket.after_one(self, receipt: Receipt) -> Docket {
   claim if @is_up_to_date() { result.is_up_to_date() }
   claim @is_kept_by(result)
