@@ -76,86 +76,93 @@ The first four can give a wrong ledger with exit code 0.
   `--every` to have a recent one, though its ledgers look just like the final one.
 
 ## What's proved
-The proofs start from the rows of the files, once they've been read, and stop at the cells of the
-ledger, before they're laid out.
+The proofs start from the files' rows, once they've been read, and take in one receipt at a time.
+They're about what's decided for each deadline and receipt. Of what's printed, only a deadline's
+name, date and status and the rows of "Next deadlines" are proved. The rest is only tested.
 
 **Midnight**
-- Until its rows run out, a zone has the offset of the first one that hasn't ended. It starts at
-  its first row's `from`, if that has one.
+- At any moment, a zone has the offset of its first row that hasn't ended, if there is one. The zone
+  starts at its first row's `from`, if that's given.
 - A filing is timely exactly when the court's clock hasn't reached 24:00 on the due date. So
   23:59:59 is timely and 00:00:00 is late, whenever the clocks change.
-- A docket is refused just if it names an unknown zone, puts a case in two, has a `due` or `opens`
-  date that begins before its zone starts, has a due date whose zone ends before 01:00 the next day,
-  spells a case number or one case's document in two ways, or has a row that opens after it's due,
-  or by the due date of one for the same case and document that opens earlier.
-- For a date that's accepted, what the clocks do after the table ends can't change whether a filing
-  is timely, unless they go back by more than an hour. Nor can what they did before a zone's `from`,
-  unless they were more than a day ahead, and that can't let a deadline open early either.
+- The rule table *covers* a date unless the date begins before its zone starts, or the zone's rows
+  end before 01:00 the next day. For a date that it covers:
+  - What the clocks do after the table ends can't change whether a filing is timely, unless they go
+    back by more than an hour.
+  - What they did before the zone's `from` can't change that either, or open a deadline early,
+    unless they were more than a day ahead.
 
-**Deadlines and receipts**
+**The docket**
 - Each row of the docket is one deadline of its case, in the zone that it names, and there are no
-  others. No receipt adds, drops or moves one, and one that was met stays met.
-- Each receipt that has been taken in is there exactly once: it has closed one deadline for its own
-  case and document, or it's unmatched. There's no filing time or unmatched receipt but those.
-- A filing answers only a deadline that it belongs to. So it never answers one before that opens,
-  by the court's clock, or once a later one for the same document has opened.
+  others. No receipt adds, drops or moves one.
+- A docket whose rows can be read is refused for these reasons, and no others:
+  - It names an unknown zone, or puts a case in two zones.
+  - The rule table doesn't cover a `due` date, or an `opens` date begins before its zone starts.
+  - It spells a case number, or one case's document, in two ways that differ only in letter case.
+  - A row opens after it's due.
+  - A row opens on or before the due date of one for the same case and document that opens earlier.
+
+**Receipts**
+- Each receipt either answers one deadline or is unmatched. None is lost, used twice or made up.
+- A filing *belongs* to the deadlines for its case and document that had opened most recently when
+  it was made, by the court's clock. It answers no others, so never one that hasn't opened yet.
 - Of a document's deadlines that open together, the first gets the first filing, the second the
-  second, and so on, passing over one that was vacated on an earlier day than the filing's. That may
-  not be the one that the filer meant (see Limits).
+  second, and so on. A filing passes over a deadline that was vacated on an earlier day. The one
+  that it gets may not be the one that the filer meant (see Limits).
 - A receipt is unmatched only if none of the deadlines that it belongs to is left for it. So no
   deadline is unmet while a timely receipt that belongs to it is unmatched.
-- A receipt that arrives twice, with the same case, document and time in any letter case, marks
-  nothing the second time, and counts as one repeat.
-
-**Letter case**
-- Two names match exactly when they differ by nothing but the case of the letters A to Z.
-- A deadline's filing is always that of a receipt whose case number and document match its own.
-- Changing the letter case of any receipts changes no filing, no next deadline, and neither which
-  receipts are unmatched nor how many are repeats.
-- An unmatched receipt is kept in a spelling that it arrived in: the one that sorts first, whatever
-  their order. That the ledger then prints it so is only tested.
-
-**Court orders**
-- A deadline is accepted or vacated only by an order that names it as the docket has it, and then
-  has no filing from after that order's day, by the court's clock.
-- A deadline is due on the date of its latest move. It's vacated from the first such order that no
-  move follows, and its filing is excused up to the day of its last acceptance. Orders change
-  nothing else, and no deadline that they don't name.
-- The same orders, listed in any order, give the same deadlines in the same places.
-- Orders are refused just if one has another word for `order`, has a `new_due` when it isn't a move
-  or none when it is, names no deadline, or shares its day with another for that deadline; if the
-  rule table doesn't cover the day of a `vacated` or `accepted` one; or if a latest move gives a
-  date that it doesn't cover, that's before the deadline opens, or by which a later one has opened.
-
-**Taking receipts in, one at a time**
-- At the start and after each receipt, every case's next deadline is its earliest unmet one, by the
-  dates as moved. A deadline that's accepted or vacated isn't unmet.
+- A receipt that arrives twice marks nothing the second time, and counts as one repeat. Its letter
+  case may differ, but its time has to be the same to the microsecond, or it's another filing.
+- Within one run, a deadline that was met stays met.
 - The same receipts in any order give the same filings, next deadlines, unmatched receipts and
   number of repeats.
-- Only one function marks the shared docket, and it then advances that receipt's case. That the
-  cores take these steps one at a time is only tested.
+
+**Letter case**
+- A receipt never answers a deadline whose case number or document differs from its own by more
+  than the case of the letters A to Z.
+- Changing the case of those letters in any receipts doesn't change the filings, the next deadlines,
+  which receipts are unmatched or how many are repeats.
+- An unmatched receipt keeps the spelling that it arrived in. Of several, it keeps the one that
+  sorts first.
+
+**Court orders**
+- A deadline is accepted or vacated only by an order that names it as the docket has it. If it has
+  a filing, that was made on or before the order's day, by the court's clock.
+- A deadline is due on the date that its latest move gives. It's vacated from the day of the first
+  `vacated` order that no move follows. Its late filing is excused if that was made by the day of
+  its last `accepted` order.
+- Orders change nothing else in the docket, and it doesn't matter how they're listed.
+- Orders whose rows can be read are refused for these reasons, and no others:
+  - `order` isn't `moved`, `vacated` or `accepted`.
+  - A move has no `new_due`, or another kind has one.
+  - An order names no deadline, or two for one deadline were entered on the same day.
+  - The rule table doesn't cover the day of a `vacated` or `accepted` order, or the date that a
+    deadline's latest move gives.
+  - That date is before the deadline opens, or a later one for the same document has opened by then.
 
 **Next deadlines**
-- Given a case that has been advanced, its rows say "(all met)" exactly when that's so, and
-  "(nothing due)" when it isn't and yet none is unmet. Otherwise they show its earliest unmet
-  deadline, and then its earliest pending one if that's another.
-- A row says "met", "pending", "accepted" or "vacated" exactly when its deadline is, and no case is
-  left out.
+- At the start and after each receipt, every case's next deadline is its earliest unmet one, by the
+  dates as moved. Only missed and pending deadlines are unmet.
+- Whenever a receipt is marked, its case is then advanced.
+- "Next deadlines" leaves out no case. It shows the earliest unmet deadline, and then the earliest
+  pending one if that's another. A case with nothing unmet says "(all met)" if every deadline is
+  met, and otherwise "(nothing due)".
+- A deadline's row says "met", "pending", "accepted" or "vacated" exactly when that's so.
 
 ## What's only tested
-- That no reader or other ingester comes between a marking and its advance. Simulated ingesters and
-  readers on several cores have to get answers that some one-at-a-time order explains.
+- That receipts from several feeds are taken in one at a time, and no ledger shows one half done.
+  Simulated feeds and readers on several cores have to get answers that taking turns would give.
 - Reading the files' text, including times and offsets. Spacing, quotes and extra columns are tried
   in generated layouts.
 - Refusing a bad rule table, and the line that a refusal names.
-- That the command applies the orders that it read, and that deadlines which are moved to one day
-  keep the docket's order.
+- That the command hands the docket, the orders and `--now` to the proved steps, and that deadlines
+  which are moved to one day keep the docket's order.
 - Passing each receipt on from its feed, and listing a feed that's empty or may have been cut short.
   A row is cut at every byte, with each column last.
-- Laying out the ledger, with its totals, filing times, reasons for unmatched receipts and other
-  sections, in an order that doesn't depend on the feeds' or the orders'. Whole ledgers for
-  generated dockets in four zones are compared with a plain model's, and one of 150,000 deadlines
-  around real clock changes with Python's time zones, both with orders and without. Their receipts
-  are in mixed letter case.
+- Printing the ledger: that it lists every deadline, order and unmatched receipt, with the right
+  totals, filing times, spellings and reasons, however the feeds and orders are arranged. Whole
+  ledgers for generated dockets in four zones are compared with a plain model's, and one of 150,000
+  deadlines around real clock changes with Python's time zones, both with orders and without. Their
+  receipts are in mixed letter case.
 - The exit codes, including when reads and writes fail, and feeds that are pipes or are given
   more than once.
