@@ -60,3 +60,50 @@ NOTES.md. "The reports" are two deadlines for one case's Report, due January 31 
    ledger at all.
 8. **An unmatched receipt in two spellings is listed in just one,** so an exact search of the other
    feed doesn't find it. This is the open question in NOTES.md.
+
+## 2027-01-07, second review, at 1ce9c35
+No new bug. The code hasn't changed since the review above, so its bug and gaps still stand.
+
+### What was tried, on the built program
+- 200,000 altered timestamps. Each was refused and listed, or read as Python reads it, apart from
+  leap seconds and harmless forms that Python refuses, such as `UTC` or a zone's name in brackets.
+- 300,000 feed lines, about half of them damaged. No good line was lost, and the counts added up.
+- Headers with padding, byte-order marks or names like `due.year`, cells like `null`, offsets up to
+  23:59, and filings at the ends of years 0 and 9999.
+- 900 ledgers from `--every`, while seven pipes sent receipts in pieces as small as a byte. In each,
+  the next deadlines and the number met agreed with the rows, and nothing met was undone.
+- The real clock passing a court's midnight, with no `--now`. Signals, `nohup`, suspending the run,
+  a blocked terminal, a closed output, `/dev/stdin`, `<(…)`, and more pipes than can be open.
+- 200,000 deadlines, with 50,000 files, 16,000 columns, a million bad lines or 1 to 64 cores. The
+  slowest was two million unmatched receipts of one instant, at 5 s and 1.6 GB.
+
+### More gaps that could hurt a user, for the owner to decide
+Each was seen, with exit code 0 unless it says otherwise. They're numbered on from those above.
+
+9. **Starting a new run on a live pipe loses receipts.** README.md says that a new order takes a new
+   run, and doesn't warn of this.
+   - If the old run is stopped first, the new one never sees the header. It skips the feed at the
+     next receipt and closes the pipe, so the writer gets "broken pipe". That's exit code 1.
+   - If the old run is left going, the new one may take a receipt from it, and then skip the feed.
+     In four tries of six, both ledgers showed a timely Answer as missed, and the old run exited
+     with 0.
+10. **Another court's receipt can meet a deadline.** Two courts can each have a `1:27-cv-0101`. An
+    Answer in one meets the docket's Answer in the other, "(all met)", even if the docket and the
+    feed each have a `court` column and those differ.
+11. **An order can't name one of two identical rows.** Two defendants each owe an Answer on March 1,
+    and one gets until April 1. On March 15, with nothing filed, both are pending and neither is
+    missed. Likewise, vacating a row that was entered twice vacates the real one: "(nothing due)".
+12. **No order undoes a filing.** An Answer of February 25 is struck on March 3, and is to be filed
+    again by March 10. Entered as a move, that leaves it met, though it's never filed again.
+13. **"Next deadlines" shows just one of the deadlines that are due on a day.** With an Answer and
+    a Motion both pending and due tonight, a clerk who works from that section sees only the Answer.
+14. **Characters that can't be seen are part of a name.** With a no-break space after the docket's
+    `Answer`, or U+200E after its case number, a timely receipt is unmatched and the deadline is
+    missed, though the ledger shows the two names alike. A no-break space after the heading `opens`
+    turns that column off, as in gap 2.
+15. **A line break in a quoted extra column costs its receipt,** so a timely Answer is missed. And a
+    line inside the quotes that looks like a row is taken for a receipt, and can meet a deadline.
+    That's exit code 1, but the line that was taken isn't listed.
+16. **A pipe that never gets a writer holds up the final ledger, and nothing names it.** `--every`
+    shows its deadlines as missed. That also happens if the pipe is removed and made again after the
+    run starts, or if a named pipe is given as `/dev/stdin` and its writer has left with no output.
