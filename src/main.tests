@@ -1329,3 +1329,56 @@ test "an unmatched receipt in several spellings is listed once, the same in any 
     ]
   })
 }
+
+// Writes the rule table, a docket with an Answer that's due on March 14, and a feed that meets it.
+fn write_timely_answer() {
+  write_file("zones.csv", new_york_rules)
+  write_file("docket.csv", "case,zone,document,due\ncv-1,NY,Answer,2027-03-14\n")
+  write_file("a.csv", "case,document,filed_at\ncv-1,Answer,2027-03-14T15:00:00Z\n")
+}
+
+fn expect_refused_as_repeated(result: CommandResult, option: Str) {
+  expect result.exit_code == 2 and result.stdout == ""
+  expect result.stderr.starts_with("ledger: {option} was given twice")
+}
+
+test "a second file of orders is refused, and doesn't drop the first" with scenarios {
+  with_samples(() => {
+    write_timely_answer()
+    header = "case,document,due,order,entered,new_due\n"
+    write_file("orders.csv", header)
+    write_file("more.csv", "{header}cv-1,Answer,2027-03-14,moved,2027-03-01,2027-03-10\n")
+    result = run_command(
+      "--orders more.csv {tables_given} --orders orders.csv --now 2027-03-15T12:00:00Z a.csv"
+    )
+    expect_refused_as_repeated(result, "--orders")
+  })
+}
+
+test "a second docket is refused, and doesn't drop the first" with scenarios {
+  with_samples(() => {
+    write_timely_answer()
+    write_file("new.csv", "case,zone,document,due\ncv-2,NY,Reply,2027-03-16\n")
+    result = run_command("--docket=new.csv {tables_given} --now 2027-03-15T12:00:00Z a.csv")
+    expect_refused_as_repeated(result, "--docket")
+  })
+}
+
+test "no option may be given twice, in either form, even with the same value" with scenarios {
+  options: List<(Str, Str)> = [
+    ("--zones", "zones.csv"),
+    ("--docket", "docket.csv"),
+    ("--orders", "orders.csv"),
+    ("--now", "2027-03-15T12:00:00Z"),
+    ("--every", "10m"),
+  ]
+  joiner = each(" ", "=")
+  once = options.map(((name, value)) => "{name}{joiner}{value}").join(" ") + " east.csv east.csv"
+  with_samples(() => {
+    expect run_command(once).exit_code == 0
+    for (name, value) in options {
+      expect_refused_as_repeated(run_command("{name} {value} {once}"), name)
+      expect_refused_as_repeated(run_command("{once} {name}={value}"), name)
+    }
+  })
+}
