@@ -23,6 +23,7 @@
 11. No receipt is left unmatched just because of its letter case.
 12. A receipt never answers a deadline whose case number or document differs from its own by more
     than letter case.
+13. No option is dropped in favor of another.
 
 ## Other rules
 - A filing belongs to those deadlines for its case and document that have the latest `opens` on or

@@ -21,6 +21,8 @@ That prints [sample/ledger_with_orders.txt](sample/ledger_with_orders.txt).
   place of the present.
 - A feed may be a named pipe that stays open all night. `--every 10m` prints the ledger so far at
   that interval, as well as at the end.
+- An option that's given more than once is refused, even with the same value. So put all the
+  deadlines in one file, and all the orders in another. A feed may be given twice.
 - The docket and the orders are read once, at the start. A new order takes a new run.
 - Nothing is saved, so give each run all the feeds that bear on the docket, old and new.
 - If a case owes the same document more than once, give each deadline the day when it `opens`.
@@ -166,3 +168,4 @@ name, date and status and the rows of "Next deadlines" are proved. The rest is o
   receipts are in mixed letter case.
 - The exit codes, including when reads and writes fail, and feeds that are pipes or are given
   more than once.
+- Refusing each option if it's given twice.

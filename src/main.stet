@@ -67,7 +67,7 @@ fn print_now_and_then(options: Options, court_orders: List<Order>?) {
 }
 
 fn main() -> u8 {
-  options = cli.read<Options>("ledger") catch e { return cli.report(e) }
+  options = cli.read<Options>("ledger", reject_repeats: true) catch e { return cli.report(e) }
   (start, court_orders) = read_docket(options) catch e {
     return io.report(2, "ledger: {system.unquoted_line(e.message)}")
   }
