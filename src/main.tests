@@ -1382,3 +1382,77 @@ test "no option may be given twice, in either form, even with the same value" wi
     }
   })
 }
+
+test "a docket with a column headed Opens is refused" with scenarios {
+  with_samples(() => {
+    write_file("zones.csv", new_york_rules)
+    write_file(
+      "docket.csv",
+      """
+        case,zone,document,due,Opens
+        cv-1,NY,Report,2027-01-31,
+        cv-1,NY,Report,2027-02-28,2027-02-15
+
+        """,
+    )
+    write_file(
+      "a.csv",
+      """
+        case,document,filed_at
+        cv-1,Report,2027-01-30T15:00:00Z
+        cv-1,Report,2027-02-02T15:00:00Z
+
+        """,
+    )
+    expect run_at("2027-03-15T12:00:00Z", "a.csv") == CommandResult {
+      exit_code: 2,
+      stderr: "ledger: docket.csv:1: the heading of column 5 has to be exactly \"opens\"\n",
+    }
+  })
+}
+
+test "a rule table with a no-break space after its heading from is refused" with scenarios {
+  with_samples(() => {
+    write_file(
+      "zones.csv",
+      """
+        zone,offset,from\u{a0},until
+        NY,-05:00,2026-11-01T06:00:00Z,2027-03-14T07:00:00Z
+        NY,-04:00,,2027-11-07T06:00:00Z
+
+        """,
+    )
+    write_file("docket.csv", "case,zone,document,due\ncv-1,NY,Answer,2026-10-30\n")
+    write_file("a.csv", "case,document,filed_at\ncv-1,Answer,2026-10-31T04:30:00Z\n")
+    expect run_at("2027-03-15T12:00:00Z", "a.csv") == CommandResult {
+      exit_code: 2,
+      stderr: "ledger: zones.csv:1: the heading of column 3 has to be exactly \"from\"\n",
+    }
+  })
+}
+
+test "Opens and From are extra columns in files that don't read them" with scenarios {
+  with_samples(() => {
+    write_file("zones.csv", new_york_rules)
+    write_file(
+      "docket.csv",
+      "case,zone,document,due,From,Reopens\ncv-1,NY,Answer,2027-03-14,clerk,2027-03-20\n",
+    )
+    write_file("a.csv", "case,document,filed_at,Opens,From\ncv-1,Answer,2027-03-14T15:00:00Z,x,y\n")
+    expect run_at("2027-03-15T12:00:00Z", "a.csv a.csv") == CommandResult {
+      stdout: """
+        Ledger at 2027-03-15T12:00:00Z
+        Deadlines: 1 met, 0 missed, 0 pending. Receipts: 0 unmatched, 1 repeated.
+
+        Deadlines
+        CASE  DOCUMENT  DUE         STATUS  FILED
+        cv-1  Answer    2027-03-14  met     2027-03-14T11:00:00-04:00
+
+        Next deadlines
+        CASE  DOCUMENT   DUE  STATUS
+        cv-1  (all met)
+
+        """,
+    }
+  })
+}
