@@ -96,3 +96,85 @@ test "a header that names a needed column twice is refused" (sheet: Sheet, style
   header = "{sheet.header_row()},{style.write(each("left", "right"))}"
   expect read_all<Pair>(header) fails BadLine { line: 1, .. }
 }
+
+data Span { name: Name, until: Name? }
+Span is csv.Csv
+
+// What may stray into a heading. A letter or a digit makes it another word.
+table Stray       | characters: Str | is_space: Bool = false | is_in_word: Bool = false {
+  space           | " "             | true
+  tab             | "\t"            | true
+  no_break_space  | "\u{a0}"
+  form_feed       | "\u{c}"
+  vertical_tab    | "\u{b}"
+  carriage_return | "\r"
+  byte_order_mark | "\u{feff}"
+  direction_mark  | "\u{200e}"
+  underscore      | "_"
+  accented        | "é"
+  letter          | "S"             | _                      | true
+  digit           | "2"             | _                      | true
+}
+
+table Spelling | halves: (Str, Str) {
+  small        | ("un", "til")
+  capitalized  | ("Un", "til")
+  capitals     | ("UN", "TIL")
+}
+
+data Heading { before: Stray?, spelling: Spelling, inside: Stray?, after: Stray? }
+
+fn Heading.write(self) -> Text {
+  (start, end) = @spelling.halves
+  "\"{@before?.characters else ""}{start}{@inside?.characters else ""}{end}{@after?.characters else ""}\""
+}
+
+fn Heading.is_another_word(self) -> Bool {
+  [@before, @inside, @after].any(stray => stray?.is_in_word else false)
+}
+
+fn Heading.is_exact(self) -> Bool {
+  @spelling == :small
+    and @inside is none
+    and [@before, @after].all(stray => stray?.is_space else true)
+}
+
+fn read_spans(contents: Str) -> List<(Int, Span)> { read_all<Span>(contents, optional: ["until"]) }
+
+test "a heading that spells an optional column is read or refused, and never ignored" {
+  strays: List<Stray?> = [none] + Stray.all.map(stray => some(stray))
+  spelling = each(Spelling.all)
+  inside = each(strays)
+  for before in strays {
+    for after in strays {
+      heading = Heading { before, spelling, inside, after }
+      alone = "\nname,{heading.write()}\na,b"
+      beside_the_right_one = "\nuntil,{heading.write()},name\nc,b,a"
+      if heading.is_another_word() {
+        expect read_spans(alone) == [(3, Span { name: "a", until: none })]
+        expect read_spans(beside_the_right_one) == [(3, Span { name: "a", until: "c" })]
+      } else if heading.is_exact() {
+        expect read_spans(alone) == [(3, Span { name: "a", until: "b" })]
+        expect read_spans(beside_the_right_one) fails BadLine { line: 2, .. }
+      } else {
+        refusal = BadLine {
+          line: 2,
+          message: "the heading of column 2 has to be exactly \"until\"",
+        }
+
+        expect read_spans(alone) fails refusal
+        expect read_spans(beside_the_right_one) fails refusal
+      }
+    }
+  }
+}
+
+test "a byte-order mark and spaces around an optional column's heading don't hide it" (
+  style: Style,
+  has_crlf: Bool,
+) {
+  ending = if has_crlf { "\r\n" } else { "\n" }
+  span = Span { name: "a", until: "b" }
+  expect read_spans("\u{feff}{style.write("until")},name{ending}b,a") == [(2, span)]
+  expect read_spans("name,{style.write("until")}{ending}a,b") == [(2, span)]
+}
