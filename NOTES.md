@@ -72,8 +72,11 @@
 - A timestamp may have an offset in place of `Z`, but one with neither is a bad line.
 - A time that's before a zone's `from` is read with its first offset, and one that's after the end
   of its rows with the last.
-- Columns may be in any order, and extra ones are ignored, whatever they're called. A header is
-  refused if it repeats a column that's read, even an optional one.
+- Columns may be in any order, and extra ones are ignored. A header is refused if it repeats a
+  column that's read, even an optional one.
+- A heading that README.md calls a misspelled `opens` or `from` is named before any other fault of
+  its header. Only spaces and tabs count as spaces around those two, and a byte-order mark is
+  ignored only at the start of the file.
 - A row can't be longer than 1 MiB. All of it has to be UTF-8 and on one line, even an extra column.
 - A pipe's feed ends once no writer has it open, and isn't opened again.
 - A pipe that's given twice, by any names, is read once. A file is read each time, and its receipts

@@ -59,6 +59,10 @@ order does.
   case do. Different cases may spell a document differently.
 - An order has to name its deadline exactly as the docket does. Zones and the names of columns have
   to match exactly too.
+- A docket with a misspelled `opens` is refused, and so is a rule table with a misspelled `from`,
+  even if it has the right heading too. That's any other heading whose letters A to Z and digits
+  spell the word in either letter case, such as `Opens`, `from:`, or one with a no-break space.
+  Spaces around a heading are ignored, and so are other extra columns, such as `Reopens`.
 
 ## Limits
 The first four can give a wrong ledger with exit code 0.
@@ -156,6 +160,8 @@ name, date and status and the rows of "Next deadlines" are proved. The rest is o
   Simulated feeds and readers on several cores have to get answers that taking turns would give.
 - Reading the files' text, including times and offsets. Spacing, quotes and extra columns are tried
   in generated layouts.
+- Refusing a misspelled `opens` or `from`. An optional column's heading is tried with stray
+  characters before, inside and after it.
 - Refusing a bad rule table, and the line that a refusal names.
 - That the command hands the docket, the orders and `--now` to the proved steps, and that deadlines
   which are moved to one day keep the docket's order.

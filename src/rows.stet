@@ -45,6 +45,7 @@ pub fn RowReader.read<T: csv.Csv + Owned>(edit self, line: [u8]) -> T? {
 
 // Without this check, a feed with one receipt and no header would pass for an empty one.
 fn RowReader.check_header(edit self, columns: [Text]) {
+  for column in @optional { @check_spelling(column) }
   for column in columns {
     count = @reader.names.count(name => name.trim() == column)
     if count == 0 and not @optional.has(column) {
@@ -58,6 +59,23 @@ fn RowReader.check_header(edit self, columns: [Text]) {
   }
 
   @has_header = true
+}
+
+// What csv ignores around a heading. `trim` would also take off a form feed or a CR.
+const heading_spaces = ascii_set(" \t")
+
+// Only a heading's digits and its letters A to Z count, in either letter case.
+fn spells(heading: Str, column: Str) -> Bool {
+  heading.bytes.filter(byte => byte.is_letter() or byte.is_digit()).equals_no_case_ascii(column)
+}
+
+// An optional column that's misspelled would pass for an extra one, and do nothing.
+fn RowReader.check_spelling(self, column: Str) {
+  for at, heading in @reader.names {
+    if spells(heading, column) and heading.trim_chars(heading_spaces) != column {
+      fail @bad_line("the heading of column {at + 1} has to be exactly \"{column}\"")
+    }
+  }
 }
 
 pub fn RowReader.last_column(self) -> Str {

@@ -133,6 +133,12 @@ test "a zone and a column have to be named in their own letter case" {
   }) == "1: expected a header with the columns case,zone,document,due"
 }
 
+test "a misspelled opens is named, even if the header is wrong in other ways too" {
+  expect refusal(() => {
+    _ = parse_docket("Case,Zone,Document,Due,Opens", parse_zones(zone_table))
+  }) == "1: the heading of column 5 has to be exactly \"opens\""
+}
+
 // Each row is `zone,from,until`, with the times as days of January 2027.
 fn from_refusal(lines: [(Str, Int?, Int?)]) -> Text {
   var table = "zone,offset,from,until\n"
