@@ -271,7 +271,7 @@ fn Night.owners(self, receipt: Receipt) -> List<Owed> {
   open.filter(each => open.all(other => other.first_day() <= each.first_day()))
 }
 
-data Verdict { owed: Owed, row: Text, status: Text, filed: Text }
+data Verdict { owed: Owed, due: Day, row: Text, status: Text, filed: Text }
 
 // Takes the case's receipts out of `left`, and judges its deadlines.
 fn Night.judge(self, case: CaseName, orders: [Order], edit left: List<Receipt>) -> List<Verdict> {
@@ -302,7 +302,7 @@ fn Night.judge(self, case: CaseName, orders: [Order], edit left: List<Receipt>) 
     }
 
     row = "{case.listed} {owed.document.listed} {date(due)} {status}"
-    judged.push(Verdict { owed, row, status, filed: filed_at.map(at => court.clock(at)) else "" })
+    judged.push(Verdict { owed, due, row, status, filed: filed_at.map(at => court.clock(at)) else "" })
   }
 
   judged
@@ -352,12 +352,15 @@ pub fn Night.ledger(self, given: List<Order>? = none) -> List<Text> {
   var all = List<Verdict>(), next = List<Text>()
   for case in Set.of(@docket.map(owed => owed.case)) {
     judged = @judge(case, orders, edit left)
-    unmet = judged.filter(each => each.status is "missed" | "pending").map(each => each.row)
+    unmet = judged.filter(each => each.status is "missed" | "pending")
+    pending = judged.filter(each => each.status == "pending")
     why_none = if judged.all(each => each.status == "met") { "all met" } else { "nothing due" }
-    next.push(unmet.first() else "{case.listed} ({why_none})")
-    if unmet.first_where(row => row.ends_with("pending")) is some(row)
-        and unmet[0].ends_with("missed") {
-      next.push(row)
+    if unmet.is_empty() { next.push("{case.listed} ({why_none})") }
+    for verdict in unmet {
+      if unmet.all(other => verdict.due <= other.due)
+          or verdict.status == "pending" and pending.all(other => verdict.due <= other.due) {
+        next.push(verdict.row)
+      }
     }
 
     all.append(judged)

@@ -49,9 +49,21 @@ fn deadlines_section(by_key: Map<Text, Case>, now: Moment) -> Text {
   section("Deadlines", ["CASE", "DOCUMENT", "DUE", "STATUS", "FILED"], rows)
 }
 
+// Several deadlines may be first, if they're due on one day.
+spec fn is_first_unmet(case: Case, deadline: Deadline) -> Bool {
+  deadline.is_unmet(case.zone) and every other in case.deadlines {
+    not other.is_unmet(case.zone) or deadline.due <= other.due
+  }
+}
+
+spec fn is_first_pending(case: Case, deadline: Deadline, now: Moment) -> Bool {
+  can_still_be_met(case, deadline, now) and every other in case.deadlines {
+    not can_still_be_met(case, other, now) or deadline.due <= other.due
+  }
+}
+
 fn next_rows(case: Case, now: Moment) -> List<Row> {
   spec first_unmet = case.deadlines.find_where(each => each.is_unmet(case.zone))
-  spec first_open = case.deadlines.find_where(each => can_still_be_met(case, each, now))
 
   // A case says "(all met)" exactly when it's so.
   claim if case.is_up_to_date() {
@@ -64,16 +76,20 @@ fn next_rows(case: Case, now: Moment) -> List<Row> {
       == (first_unmet is none and case.deadlines.any(each => not each.is_met(case.zone)))
   }
 
-  // Otherwise it shows its earliest unmet deadline, then the earliest that can still be met if
-  // that's another one, and nothing else.
-  claim if case.is_up_to_date() and first_unmet is some(unmet) {
+  // Otherwise it shows those that are due on its earliest unmet or pending day, each once and in
+  // order, and nothing else.
+  claim if case.is_up_to_date() and first_unmet is not none {
     result
-      == [deadline_row(case, case.deadlines[unmet], now)]
-        + if first_open is some(open) and open != unmet {
-          [deadline_row(case, case.deadlines[open], now)]
-        } else {
-          []
-        }
+      == case.deadlines
+        .filter(each => is_first_unmet(case, each) or is_first_pending(case, each, now))
+        .map(each => deadline_row(case, each, now))
+  }
+
+  // The harm to rule out: a deadline that can still be met is hidden, though no other is sooner.
+  claim every deadline in case.deadlines {
+    if case.is_up_to_date() and is_first_pending(case, deadline, now) {
+      result.has(deadline_row(case, deadline, now))
+    }
   }
 
   next = case.next_deadline() else {

@@ -148,9 +148,10 @@ def check_ledger(orders, *options):
         deadline_rows += rows
         unmet = [row[:4] for row in rows if row[3] in ("missed", "pending")]
         all_met = all(row[3] == "met" for row in rows)
-        next_rows += unmet[:1] or [[case, "(all met)" if all_met else "(nothing due)"]]
-        if unmet and unmet[0][3] == "missed":
-            next_rows += [row for row in unmet if row[3] == "pending"][:1]
+        pending = [row for row in unmet if row[3] == "pending"]
+        shown = [row for row in unmet
+                 if row[2] == unmet[0][2] or row in pending and row[2] == pending[0][2]]
+        next_rows += shown or [[case, "(all met)" if all_met else "(nothing due)"]]
 
     ledger = subprocess.run(
         [os.environ["PROGRAM"], "--zones", "zones.csv", "--docket", "docket.csv", "--now", utc(NOW),
