@@ -24,6 +24,8 @@
 12. A receipt never answers a deadline whose case number or document differs from its own by more
     than letter case.
 13. No option is dropped in favor of another.
+14. "Next deadlines" never leaves out a deadline that's pending and due on its case's earliest
+    pending day.
 
 ## Other rules
 - A filing belongs to those deadlines for its case and document that have the latest `opens` on or
@@ -37,8 +39,7 @@
   the `due` of a row for the same case and document that opens earlier. Of those two rows, the
   message names the one that opens later, wherever it is in the file.
 - A late filing closes its deadline as missed, and that stays the case's next deadline until an
-  order or the docket says otherwise. The ledger shows the case's earliest pending deadline below
-  it.
+  order or the docket says otherwise.
 - A receipt counts whatever its time, even one after `--now`. One dated 1970 meets a deadline that
   has no `opens`, and one dated next year can make a deadline missed before it's due.
 - If clocks go back across midnight, as from 00:01 to 23:01, the date on the court's clock at the

@@ -150,9 +150,11 @@ name, date and status and the rows of "Next deadlines" are proved. The rest is o
 - At the start and after each receipt, every case's next deadline is its earliest unmet one, by the
   dates as moved. Only missed and pending deadlines are unmet.
 - Whenever a receipt is marked, its case is then advanced.
-- "Next deadlines" leaves out no case. It shows the earliest unmet deadline, and then the earliest
-  pending one if that's another. A case with nothing unmet says "(all met)" if every deadline is
-  met, and otherwise "(nothing due)".
+- "Next deadlines" leaves out no case, and no pending deadline that's due on its case's earliest
+  pending day.
+- A case's rows there are the unmet deadlines that are due on its earliest unmet day, and the
+  pending ones that are due on its earliest pending day. Each is shown once, in the case's order. A
+  case with nothing unmet says "(all met)" if every deadline is met, and otherwise "(nothing due)".
 - A deadline's row says "met", "pending", "accepted" or "vacated" exactly when that's so.
 
 ## What's only tested

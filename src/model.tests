@@ -302,7 +302,13 @@ fn Night.judge(self, case: CaseName, orders: [Order], edit left: List<Receipt>) 
     }
 
     row = "{case.listed} {owed.document.listed} {date(due)} {status}"
-    judged.push(Verdict { owed, due, row, status, filed: filed_at.map(at => court.clock(at)) else "" })
+    judged.push(Verdict {
+      owed,
+      due,
+      row,
+      status,
+      filed: filed_at.map(at => court.clock(at)) else "",
+    })
   }
 
   judged

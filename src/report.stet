@@ -51,9 +51,8 @@ fn deadlines_section(by_key: Map<Text, Case>, now: Moment) -> Text {
 
 // Several deadlines may be first, if they're due on one day.
 spec fn is_first_unmet(case: Case, deadline: Deadline) -> Bool {
-  deadline.is_unmet(case.zone) and every other in case.deadlines {
-    not other.is_unmet(case.zone) or deadline.due <= other.due
-  }
+  deadline.is_unmet(case.zone)
+    and every other in case.deadlines { not other.is_unmet(case.zone) or deadline.due <= other.due }
 }
 
 spec fn is_first_pending(case: Case, deadline: Deadline, now: Moment) -> Bool {
@@ -97,16 +96,31 @@ fn next_rows(case: Case, now: Moment) -> List<Row> {
     return [[case.number, if are_all_met { "(all met)" } else { "(nothing due)" }]]
   }
 
-  var rows: List<Row> = [deadline_row(case, next, now)]
-
   // A missed deadline stays next, and mustn't hide one that can still be met.
-  if next.status(case.zone, now) is :missed
-      and case.deadlines.first_where(each => each.status(case.zone, now) is :pending)
-        is some(upcoming) {
-    rows.push(deadline_row(case, upcoming, now))
+  upcoming = case.deadlines.first_where(each => each.status(case.zone, now) is :pending)
+  prove if case.is_up_to_date() {
+    every each in case.deadlines {
+      is_first_unmet(case, each) == (each.due == next.due and each.is_unmet(case.zone))
+    }
   }
 
-  rows
+  prove every each in case.deadlines {
+    is_first_pending(case, each, now)
+      == (each.due == upcoming?.due and each.status(case.zone, now) is :pending)
+  }
+
+  shown = case.deadlines.filter(each => {
+    each.due == next.due and each.is_unmet(case.zone)
+      or each.due == upcoming?.due and each.status(case.zone, now) is :pending
+  })
+
+  prove if case.is_up_to_date() {
+    shown == case.deadlines.filter(
+      each => is_first_unmet(case, each) or is_first_pending(case, each, now)
+    )
+  }
+
+  shown.map(each => deadline_row(case, each, now))
 }
 
 fn next_section(by_key: Map<Text, Case>, now: Moment) -> Text {
