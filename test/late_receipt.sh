@@ -1,0 +1,42 @@
+#!/bin/sh
+# A receipt that's added to a file while a pipe keeps the run going isn't read, and the ledger warns.
+set -e
+
+printf 'zone,offset,until\nGuam,+10:00,\n' > zones.csv
+printf 'case,zone,document,due\n1,Guam,Answer,2027-03-15\n1,Guam,Reply,2027-03-15\n' > docket.csv
+printf 'case,document,filed_at\n1,Answer,2027-03-15T01:00:00Z\n' > a.csv
+mkfifo night
+: > out
+
+# The pipe stays open until a ledger has shown that the file was read, and the receipt is added.
+{
+  echo case,document,filed_at
+  for _ in $(seq 600); do
+    if grep -q "^Deadlines: 1 met" out; then break; fi
+    sleep 0.1
+  done
+  echo 1,Reply,2027-03-15T02:00:00Z >> a.csv
+} > night &
+
+code=0
+"$PROGRAM" --zones zones.csv --docket docket.csv --now 2027-03-16T00:00:00Z --every 50ms \
+  a.csv night > out || code=$?
+wait
+tail -n 14 out > last
+diff - last <<END
+Deadlines: 1 met, 1 missed, 0 pending. Receipts: 0 unmatched, 0 repeated.
+
+Deadlines
+CASE  DOCUMENT  DUE         STATUS  FILED
+1     Answer    2027-03-15  met     2027-03-15T11:00:00+10:00
+1     Reply     2027-03-15  missed
+
+Next deadlines
+CASE  DOCUMENT  DUE         STATUS
+1     Reply     2027-03-15  missed
+
+Input that couldn't be read
+WHERE  PROBLEM
+a.csv  the feed changed after it was read
+END
+test $code = 1
