@@ -26,6 +26,7 @@
 13. No option is dropped in favor of another.
 14. "Next deadlines" never leaves out a deadline that's pending and due on its case's earliest
     pending day.
+15. A ledger warns of every file feed whose length has changed since it was read.
 
 ## Other rules
 - A filing belongs to those deadlines for its case and document that have the latest `opens` on or
@@ -79,7 +80,11 @@
   its header. Only spaces and tabs count as spaces around those two, and a byte-order mark is
   ignored only at the start of the file.
 - A row can't be longer than 1 MiB. All of it has to be UTF-8 and on one line, even an extra column.
-- A pipe's feed ends once no writer has it open, and isn't opened again.
+- A file is read as far as the length that it had when it was opened. So one that grows while it's
+  read is listed as changed too. One that was skipped, or failed partway, is listed only for that.
+- A changed file is listed once for each name that it was given by, and no longer if it gets its
+  length back. It counts as gone if its name now leads to a folder or a pipe. One that can't be
+  examined any more is listed with the reason, since it may have changed.
 - A pipe that's given twice, by any names, is read once. A file is read each time, and its receipts
   count as repeats.
 - A feed that has rows but no header is reported and skipped. One that ends with nothing but blank

@@ -23,7 +23,11 @@ That prints [sample/ledger_with_orders.txt](sample/ledger_with_orders.txt).
   that interval, as well as at the end.
 - An option that's given more than once is refused, even with the same value. So put all the
   deadlines in one file, and all the orders in another. A feed may be given twice.
-- The docket and the orders are read once, at the start. A new order takes a new run.
+- A feed that's a file is read once, and what was read counts. If it's gone or has another length
+  when a ledger is printed, that ledger lists it under "Input that couldn't be read", with "the feed
+  changed after it was read".
+- The docket and the orders are read once, at the start. A new order takes a new run, but see
+  Limits before you start one on a live pipe.
 - Nothing is saved, so give each run all the feeds that bear on the docket, old and new.
 - If a case owes the same document more than once, give each deadline the day when it `opens`.
 
@@ -40,7 +44,7 @@ Each is CSV in UTF-8, with a header and then one record on each line. See [sampl
 | Exit code | Meaning |
 |-|-|
 | 0 | All the input was read, whether or not deadlines were missed. |
-| 1 | A feed, or a line of one, couldn't be read, or a feed is empty or may have been cut short. The ledger lists it, and has all the rest. |
+| 1 | A feed, or a line of one, couldn't be read, or a feed is empty, may have been cut short or changed after it was read. The final ledger lists it, and has all the rest. |
 | 2 | The command line, the rule table, the docket or an order is wrong, and there's no ledger. |
 | 3 | The ledger couldn't be written. |
 
@@ -65,7 +69,7 @@ order does.
   Spaces around a heading are ignored, and so are other extra columns, such as `Reopens`.
 
 ## Limits
-The first four can give a wrong ledger with exit code 0.
+All but the last can give a wrong ledger with exit code 0.
 - **Without `opens`,** a document's filings answer its deadlines in order. So a correction to
   January's report meets February's, and a timely February is shown as missed if January's was never
   filed. Any old receipt counts, even one whose deadline has been taken off the docket, so vacate a
@@ -78,6 +82,12 @@ The first four can give a wrong ledger with exit code 0.
 - **Other cuts can go unseen.** A feed that's cut at the end of a line, or in a last column that's
   an extra one, looks whole. So does one whose last time is cut from `+05:30` to `+05`. Nor are the
   docket, the orders or the rule table checked for a cut.
+- **A change that keeps a file's length goes unseen.** The ledger has what was read, and no warning.
+- **A pipe's feed ends once it has no writer,** and isn't opened again. If the writer reconnects,
+  the ledger has neither its later receipts nor a warning.
+- **Starting a new run on a live pipe loses receipts.** The new run never sees the header, so it
+  skips the feed. If the old run is still going, it loses whatever the new one took from the pipe,
+  with no warning.
 - **Stopping a run prints no ledger,** and what was read from a pipe can't be read again. Use
   `--every` to have a recent one, though its ledgers look just like the final one.
 
@@ -169,6 +179,8 @@ name, date and status and the rows of "Next deadlines" are proved. The rest is o
   which are moved to one day keep the docket's order.
 - Passing each receipt on from its feed, and listing a feed that's empty or may have been cut short.
   A row is cut at every byte, with each column last.
+- Warning of a file that changed after it was read. Files are grown, shrunk, removed, replaced and
+  restored during real runs, and the next ledger is checked after each change.
 - Printing the ledger: that it lists every deadline, order and unmatched receipt, with the right
   totals, filing times, spellings and reasons, however the feeds and orders are arranged. Whole
   ledgers for generated dockets in four zones are compared with a plain model's, and one of 150,000

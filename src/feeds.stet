@@ -12,7 +12,10 @@ ReceiptRow is csv.Csv
 // Input that couldn't be read. With no line, the feed itself failed.
 pub data Problem { feed: Text, line: Int?, message: Text }
 
-pub type ProblemList { problems: List<Problem> = [] }
+// A file that was read to its end. It becomes a problem if it doesn't keep that length.
+data FinishedFile { path: Path, length: Size }
+
+pub type ProblemList { problems: List<Problem> = [], finished: List<FinishedFile> = [] }
 
 pub fn ProblemList.new() -> ProblemList { ProblemList {} }
 
@@ -20,7 +23,31 @@ fn ProblemList.add(edit self, take problem: Problem) { @problems.push(problem) }
 
 fn ProblemList.all(self) -> List<Problem> { @problems }
 
-pub locked port Problems = ProblemList { add, all }
+fn ProblemList.watch(edit self, take file: FinishedFile) { @finished.push(file) }
+
+fn ProblemList.watched(self) -> List<FinishedFile> { @finished }
+
+pub locked port Problems = ProblemList { add, all, watch, watched }
+
+const changed = "the feed changed after it was read"
+
+// A file that can't be examined may have changed too, so that gets a warning of its own.
+fn FinishedFile.warning(self) -> Text? {
+  stat = io.stat(@path) catch e { return "couldn't tell whether {changed}: {e.reason}" }
+  if stat is some(found) and found.kind is :file and found.size == @length { none } else { changed }
+}
+
+// What a ledger has to list now: the problems that reading found, and the files that have changed
+// since. A file that was given twice by one name is listed as changed only once.
+pub fn current_problems() -> List<Problem> {
+  var changes = Set<Problem>()
+  for file in Problems.watched() {
+    message = file.warning() else continue
+    _ = changes.add(Problem { feed: file.path.display(), line: none, message })
+  }
+
+  Problems.all() + changes.keys()
+}
 
 const cut_short = "the line has no ending, so it may have been cut short"
 
@@ -59,7 +86,12 @@ fn ingest_lines(feed: Str, take input: io.Reader) {
 // A bad line or a failed feed is noted, and doesn't cost any other receipt its place in the ledger.
 fn ingest_feed(path: Path) {
   feed = path.display()
-  ingest_lines(feed, io.reader(path)) catch e {
+  {
+    input = io.reader(path)
+    length = input.size()  // Reading stops there, even if the file grows. A pipe has none.
+    ingest_lines(feed, input)
+    if length is some(size) { Problems.watch(FinishedFile { path, length: size }) }
+  } catch e {
     Problems.add(match e {
       BadLine(bad) => Problem {
         feed,

@@ -188,3 +188,28 @@ test outcome {
   "filed_at,case,document,note\n2027-03-14T12:00:00Z,3,Answer,by"     => "1"
   "case,document,filed_at\n3,Answer,2027-03-14T12:00:00Z"             => "1"
 }
+
+// Reads one feed, and returns the problems that a ledger would list after `change`.
+fn problems_after(contents: Str, change: fn()) -> List<Text> {
+  io.save("a", contents)
+  with SharedDocket = Docket(Map()), Problems = ProblemList() {
+    ingest_feed("a")
+    change()
+    current_problems().map(each => "{each.line else 0}: {each.message}")
+  }
+}
+
+test "a file that's read to its end is watched, even if it's empty, and one that's skipped isn't"
+    with Fs, Disk, FileInfo, FileControl = FakeDisk.new() {
+  expect problems_after(header, () => {}) == []
+  expect problems_after(header, () => io.remove("a")) == ["0: {changed}"]
+  expect problems_after("", () => io.save("a", header)) == ["0: the feed is empty", "0: {changed}"]
+  expect problems_after("no header\n", () => io.save("a", header))
+    == ["1: expected a header with the columns case,document,filed_at, so the feed was skipped"]
+}
+
+test "a file that can't be examined any more is warned of"
+    with Fs, Disk, FileInfo, FileControl = FakeDisk.new() {
+  expect problems_after(header, () => { Fs.denied = ["a"] })
+    == ["0: couldn't tell whether {changed}: access is denied"]
+}

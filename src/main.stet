@@ -14,6 +14,9 @@ import ./tables
 // Nothing marks a deadline without also advancing its case.
 claim never uses SharedDocket.mark except [docket.ingest]
 
+// No ledger or exit code goes by a list of problems that leaves out the files that have changed.
+claim never uses Problems.all except [feeds.current_problems]
+
 type Feeds = List<cli.File> where it.size > 0
 type Interval = Duration where it > 0s, "has to be longer than 0s"
 
@@ -49,20 +52,23 @@ fn read_docket(options: Options) -> (Docket, List<Order>?) {
   (Docket(tables.cases_of(orders.apply(drafts, court_orders))), court_orders)
 }
 
-// Ends the program if the output fails, since there's then no point in reading the feeds.
-fn print_ledger(options: Options, court_orders: List<Order>?, ending: Str) {
+// Returns whether the ledger lists input that couldn't be read. Ends the program if the output
+// fails, since there's then no point in reading the feeds.
+fn print_ledger(options: Options, court_orders: List<Order>?, ending: Str) -> Bool {
   now = options.now.map(given => given.moment()) else Clock.now()
-  ledger = report.ledger(docket.snapshot(), court_orders, Problems.all(), now)
-
-  // The end of the feeds cancels `print_now_and_then`, and mustn't cut its ledger short.
-  tasks.uncanceled(forever, () => io.write_stdout(ledger + ending)) catch e {
+  snapshot = docket.snapshot()
+  problems = feeds.current_problems()
+  io.write_stdout(report.ledger(snapshot, court_orders, problems, now) + ending) catch e {
     tasks.quit(io.report(3, "ledger: the output is incomplete: {e}"))
   }
+
+  not problems.is_empty()
 }
 
 fn print_now_and_then(options: Options, court_orders: List<Order>?) {
   while tasks.sleep(options.interval else forever) is :woke {
-    print_ledger(options, court_orders, ending: "\n")
+    // The end of the feeds cancels this task, and mustn't spoil a ledger that it has begun.
+    _ = tasks.uncanceled(forever, () => print_ledger(options, court_orders, ending: "\n"))
   }
 }
 
@@ -78,8 +84,8 @@ fn main() -> u8 {
       () => feeds.ingest_all(paths),
       () => print_now_and_then(options, court_orders),
     )
-    print_ledger(options, court_orders, ending: "")
-    if Problems.all().is_empty() { return 0 }
+    has_problems = print_ledger(options, court_orders, ending: "")
+    if not has_problems { return 0 }
     io.report(1, "ledger: some input couldn't be read, so receipts may be missing")
   }
 }

@@ -1,5 +1,5 @@
 #!/bin/sh
-# A receipt that's added to a file while a pipe keeps the run going isn't read, and the ledger warns.
+# A receipt is added to a file while a pipe keeps the run going. It isn't read, so the ledger warns.
 set -e
 
 printf 'zone,offset,until\nGuam,+10:00,\n' > zones.csv
