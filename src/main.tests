@@ -1584,3 +1584,15 @@ test "Next deadlines goes by the dates as moved, and shows a deadline only once"
     }
   })
 }
+
+test "a rule table that ends just after the due date is told how far to reach" with scenarios {
+  with_samples(() => {
+    write_file("zones.csv", "zone,offset,until\nNY,-05:00,2027-03-14T05:30:00Z\n")
+    write_file("docket.csv", "case,zone,document,due\ncv-1,NY,Answer,2027-03-13\n")
+    write_file("a.csv", "case,document,filed_at\n")
+    expect run_at("2027-03-15T12:00:00Z", "a.csv") == CommandResult {
+      exit_code: 2,
+      stderr: "ledger: docket.csv:2: the rule table for NY has to reach 01:00 on the day after 2027-03-13\n",
+    }
+  })
+}

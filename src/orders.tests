@@ -59,10 +59,10 @@ test january_refusal {
   ["vacated,2027-01-06,", "moved,2027-01-05,2027-02-15"]         => "3: new_due: has to be before 2027-02-15, when a later Report opens"
   ["moved,1990-01-01,2027-01-01"]                                => "taken"
   ["moved,2027-01-05,2026-12-31"]                                => "2: the rule table begins too late for 2026-12-31 in UTC"
-  ["moved,2027-01-05,2027-12-31"]                                => "2: the rule table for UTC ends before 2027-12-31 does"
+  ["moved,2027-01-05,2027-12-31"]                                => "2: the rule table for UTC has to reach 01:00 on the day after 2027-12-31"
   ["vacated,2027-01-01,", "accepted,2027-12-30,"]                => "taken"
   ["accepted,2026-12-31,"]                                       => "2: the rule table begins too late for 2026-12-31 in UTC"
-  ["vacated,2027-01-05,", "vacated,2027-12-31,"]                 => "3: the rule table for UTC ends before 2027-12-31 does"
+  ["vacated,2027-01-05,", "vacated,2027-12-31,"]                 => "3: the rule table for UTC has to reach 01:00 on the day after 2027-12-31"
 }
 
 test "a deadline can be moved to the day when it opens, and no earlier" {

@@ -67,7 +67,7 @@ test "a docket may be a spreadsheet's export, with its rows and columns in any o
 test docket_refusal {
   ""                             => "accepted"
   "1,Mars,Answer,2027-03-01"     => "2: the rule table has no zone Mars"
-  "1,New_York,Answer,2028-03-12" => "2: the rule table for New_York ends before 2028-03-12 does"
+  "1,New_York,Answer,2028-03-12" => "2: the rule table for New_York has to reach 01:00 on the day after 2028-03-12"
   "1,Guam,Answer,2027-03-01\n1,New_York,Reply,2027-04-01" => "3: case 1 is already in the zone Guam"
   "1,Guam,Answer,2027-02-29"     => "2: due: must be a date, such as 2026-01-02"
   "1,Guam, ,2027-03-01"          => "2: document: can't be blank"
