@@ -121,3 +121,41 @@ test "an order doesn't touch a deadline that was moved to the date that it names
     Deadline { document: "Report", due: date("2027-02-28"), relief: vacated("2027-01-06") },
   ]
 }
+
+// The ways to need March 13 from the rule table: a docket's date, and its orders.
+table Need | due: Str     | order: Str                    | file: Str = "orders" {
+  deadline | "2027-03-13" | "moved,2027-03-01,2027-03-02" | "docket"
+  moved_to | "2027-03-01" | "moved,2027-03-01,2027-03-13"
+  vacated  | "2027-03-01" | "vacated,2027-03-13,"
+  accepted | "2027-03-01" | "accepted,2027-03-13,"
+}
+
+// The rule table ends at `end`, which is a time on the court's clock.
+fn Need.refusal(self, offset: Str, end: Str) -> Text {
+  zones = tables.parse_zones("zone,offset,until\nZ,{offset},{end}{offset}")
+  drafts = tables.parse_docket("case,zone,document,due\n1,Z,A,{@due}", zones) catch e {
+    return "docket: {e.message}"
+  }
+
+  _ = parse_orders(file_of(["1,A,{@due},{@order}"]), drafts) catch e {
+    return "orders: {e.message}"
+  }
+
+  "taken"
+}
+
+test "a rule table that ends too soon is told the very time that would be enough" {
+  need = each(Need.all)
+  offset = each("-05:00", "-03:30", "+00:00", "+14:00")
+  for day in 12..=15 {
+    for clock in ["00:00:00", "00:30:00", "00:59:59.999999", "01:00:00", "12:00:00", "23:59:59"] {
+      end = "2027-03-{day}T{clock}"
+      expect need.refusal(offset, end)
+        == if end < "2027-03-14T01:00:00" {
+          "{need.file}: the rule table for Z has to reach 01:00 on the day after 2027-03-13"
+        } else {
+          "taken"
+        }
+    }
+  }
+}
