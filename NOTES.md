@@ -52,8 +52,8 @@
   zone's `from`. Right at `from` is soon enough. So if the clocks went back then, from 01:00 to
   00:00 as Havana's do, a filing at the first 00:30 is "too early" for a deadline that opens that
   day.
-- A docket is refused unless the rule table reaches 01:00 on the day after each due date. Beyond the
-  table, the clocks are taken never to go back by more than an hour.
+- A docket is refused unless the rule table reaches 01:00 on the day after each due date, and the
+  message says so. Beyond the table, the clocks are taken never to go back by more than an hour.
 - Two receipts are the same if their case, document and time (to the microsecond) are, whatever
   their letter case and whichever feeds they came from. The same document at another time is another
   filing.

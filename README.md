@@ -174,7 +174,7 @@ name, date and status and the rows of "Next deadlines" are proved. The rest is o
   in generated layouts.
 - Refusing a misspelled `opens` or `from`. An optional column's heading is tried with stray
   characters before, inside and after it.
-- Refusing a bad rule table, and the line that a refusal names.
+- Refusing a bad rule table, and the line and the reason that a refusal gives.
 - That the command hands the docket, the orders and `--now` to the proved steps, and that deadlines
   which are moved to one day keep the docket's order.
 - Passing each receipt on from its feed, and listing a feed that's empty or may have been cut short.

@@ -160,7 +160,10 @@ pub spec fn have_their_own_keys(drafts: Map<Text, Draft>) -> Bool {
 // Fails unless the rule table covers the days from `first` to `last`.
 pub fn check_covered(line: Int, zone_name: Str, zone: Zone, first: Date, last: Date) {
   if not zone.covers(last) {
-    fail BadLine { line, message: "the rule table for {zone_name} ends before {last} does" }
+    fail BadLine {
+      line,
+      message: "the rule table for {zone_name} has to reach 01:00 on the day after {last}",
+    }
   }
 
   if zone.begins_too_late_for(first) {
