@@ -1,11 +1,5 @@
 # Notes
 
-## Open questions about the spec
-- **Are two receipts that differ only in letter case one receipt?** They're taken to be, even for a
-  case that isn't on the docket. Otherwise one filing that two feeds report would answer two
-  deadlines, against rule 4. If it's unmatched, it's listed once, and by rule 7 its spelling can't
-  be the one that came first. So it's the one that sorts first, which one of its feeds may not have.
-
 ## Rules that must always hold
 1. A filing at 23:59:59 on the due date, by the court's clock, is timely, and one at 00:00:00 the
    next day is late, even on a day when the clocks change.
@@ -55,8 +49,8 @@
 - A docket is refused unless the rule table reaches 01:00 on the day after each due date, and the
   message says so. Beyond the table, the clocks are taken never to go back by more than an hour.
 - Two receipts are the same if their case, document and time (to the microsecond) are, whatever
-  their letter case and whichever feeds they came from. The same document at another time is another
-  filing.
+  their letter case and whichever feeds they came from, even for a case that isn't on the docket.
+  The same document at another time is another filing.
 - A receipt's case number and document match the docket's whatever the case of the letters A to Z.
   An order's have to match exactly, as do zones and the names of columns.
 - Spaces around a name or its quotes are ignored. A line with only spaces is blank, and blank lines
@@ -65,7 +59,8 @@
   case do. The message names the first line with the second spelling.
 - An unmatched receipt is shown as its feed spelled it, and the other sections have the docket's
   spelling. Unmatched receipts are sorted by time, and then by the case number and the document as
-  shown, with capitals first. One that came in several spellings has the first in that order.
+  shown, with capitals first. One that came in several spellings is listed once, with the first in
+  that order, which one of its feeds may not have.
 - A receipt doesn't name its court, so a case number means one case across the whole docket, and a
   docket that puts it in two zones is refused.
 - Two identical docket rows are two deadlines, and take two filings. Deadlines that are due on the
