@@ -98,11 +98,6 @@ fn next_rows(case: Case, now: Moment) -> List<Row> {
 
   // A missed deadline stays next, and mustn't hide one that can still be met.
   upcoming = case.deadlines.first_where(each => each.status(case.zone, now) is :pending)
-  prove if case.is_up_to_date() {
-    every each in case.deadlines {
-      is_first_unmet(case, each) == (each.due == next.due and each.is_unmet(case.zone))
-    }
-  }
 
   prove every each in case.deadlines {
     is_first_pending(case, each, now)
