@@ -42,6 +42,7 @@ fn FinishedFile.warning(self) -> Text? {
 pub fn current_problems() -> List<Problem> {
   var changes = Set<Problem>()
   for file in Problems.watched() {
+    _ = tasks.yield_now()  // Looking at many files mustn't hold up the feeds on this core.
     message = file.warning() else continue
     _ = changes.add(Problem { feed: file.path.display(), line: none, message })
   }

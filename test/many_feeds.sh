@@ -15,3 +15,8 @@ awk 'BEGIN {
 ulimit -n 128
 STET_CORES=4 "$PROGRAM" --zones "$sample/zones.csv" --docket "$sample/docket.csv" feed*.csv > out
 grep -q "1 unmatched, 1199999 repeated" out
+
+# No ledger warns of these files, even one that's looking at them as the last feed ends.
+STET_CORES=4 "$PROGRAM" --zones "$sample/zones.csv" --docket "$sample/docket.csv" --every 1ms \
+  feed*.csv > out
+test "$(grep -c "^Input that couldn't be read" out)" = 0
