@@ -162,9 +162,10 @@ name, date and status and the rows of "Next deadlines" are proved. The rest is o
 - Whenever a receipt is marked, its case is then advanced.
 - "Next deadlines" leaves out no case, and no pending deadline that's due on its case's earliest
   pending day.
-- A case's rows there are the unmet deadlines that are due on its earliest unmet day, and the
-  pending ones that are due on its earliest pending day. Each is shown once, in the case's order. A
-  case with nothing unmet says "(all met)" if every deadline is met, and otherwise "(nothing due)".
+- The rows that are picked for a case are the unmet deadlines that are due on its earliest unmet
+  day, and the pending ones that are due on its earliest pending day, each once and in order. A case
+  with nothing unmet says "(all met)" if every deadline is met, and otherwise "(nothing due)". The
+  section has all those rows. That it doesn't then add, merge or reorder any is only tested.
 - A deadline's row says "met", "pending", "accepted" or "vacated" exactly when that's so.
 
 ## What's only tested
