@@ -56,6 +56,10 @@ def ledgers(output):
     yield ledger
 
 
+def has_each_receipt(ledger, given):
+    return "Deadlines: 1 met" in ledger and f" {len(given) - 1} repeated." in ledger
+
+
 def warned_of(ledger):
     section = ledger.partition("\nInput that couldn't be read\n")[2]
     return re.findall(f"^(\\S+) +{CHANGED}$", section, re.MULTILINE)
@@ -86,7 +90,7 @@ for folder in map(str, range(ROUNDS)):
     pipe = open(f"{folder}/pipe", "w", buffering=1)
     pipe.write(HEADER)
     os.remove(f"{folder}/pipe")  # A pipe is never warned of.
-    assert any(f" {len(given) - 1} repeated." in ledger for ledger in printed)
+    assert any(has_each_receipt(ledger, given) for ledger in printed)
 
     # Only a warning shows that a file has been read to its very end.
     for path, contents in files.items():
@@ -111,7 +115,7 @@ for folder in map(str, range(ROUNDS)):
             pipe.close()
             *_, ledger = printed
         assert warned_of(ledger) == expected, (expected, ledger)
-        assert "Deadlines: 1 met" in ledger and f" {len(given) - 1} repeated." in ledger, ledger
+        assert has_each_receipt(ledger, given), ledger
 
     has_bad_line = any(b"bad" in contents for contents in files.values())
     assert program.wait() == int(bool(expected) or has_bad_line), ledger
