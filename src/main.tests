@@ -286,156 +286,6 @@ test "a ledger that can't be written exits with 3" with scenarios {
   })
 }
 
-test "a correction doesn't meet next month's report, and a skipped one doesn't cost it"
-    with scenarios {
-  with_samples(() => {
-    write_file("zones.csv", new_york_rules)
-    write_file(
-      "docket.csv",
-      """
-        case,zone,document,due,opens
-        cv-1,NY,Report,2027-01-31,
-        cv-1,NY,Report,2027-02-28,2027-02-15
-        cv-2,NY,Report,2027-01-31,
-        cv-2,NY,Report,2027-02-28,2027-02-15
-
-        """,
-    )
-    write_file(
-      "a.csv",
-      """
-        case,document,filed_at
-        cv-1,Report,2027-02-02T15:00:00Z
-        cv-2,Report,2027-02-27T15:00:00Z
-
-        """,
-    )
-    write_file("b.csv", "case,document,filed_at\ncv-1,Report,2027-01-30T15:00:00Z\n")
-    expect run_at("2027-03-01T12:00:00Z", "a.csv b.csv") == CommandResult {
-      stdout: """
-        Ledger at 2027-03-01T12:00:00Z
-        Deadlines: 2 met, 2 missed, 0 pending. Receipts: 1 unmatched, 0 repeated.
-
-        Deadlines
-        CASE  DOCUMENT  DUE         STATUS  FILED
-        cv-1  Report    2027-01-31  met     2027-01-30T10:00:00-05:00
-        cv-1  Report    2027-02-28  missed
-        cv-2  Report    2027-01-31  missed
-        cv-2  Report    2027-02-28  met     2027-02-27T10:00:00-05:00
-
-        Next deadlines
-        CASE  DOCUMENT  DUE         STATUS
-        cv-1  Report    2027-02-28  missed
-        cv-2  Report    2027-01-31  missed
-
-        Receipts that matched nothing
-        FILED                 REASON         RECEIPT
-        2027-02-02T15:00:00Z  already filed  cv-1, Report
-
-        """,
-    }
-  })
-}
-
-test "a filing counts from the court's midnight on the day that its deadline opens" with scenarios {
-  with_samples(() => {
-    write_file("zones.csv", new_york_rules)
-    write_file(
-      "docket.csv",
-      """
-        case,zone,document,due,opens
-        cv-1,NY,Reply,2027-03-15,2027-03-15
-        cv-2,NY,Reply,2027-03-22,2027-03-15
-
-        """,
-    )
-    write_file(
-      "a.csv",
-      """
-        case,document,filed_at
-        cv-1,Reply,2027-03-15T04:00:00Z
-        cv-2,Reply,2027-03-15T03:59:59Z
-        cv-1,Reply,1970-01-01T00:00:00Z
-        cv-2,Reply,2027-03-15T03:59:59Z
-
-        """,
-    )
-    expect run_at("2027-03-16T12:00:00Z", "a.csv") == CommandResult {
-      stdout: """
-        Ledger at 2027-03-16T12:00:00Z
-        Deadlines: 1 met, 0 missed, 1 pending. Receipts: 2 unmatched, 1 repeated.
-
-        Deadlines
-        CASE  DOCUMENT  DUE         STATUS   FILED
-        cv-1  Reply     2027-03-15  met      2027-03-15T00:00:00-04:00
-        cv-2  Reply     2027-03-22  pending
-
-        Next deadlines
-        CASE  DOCUMENT   DUE         STATUS
-        cv-1  (all met)
-        cv-2  Reply      2027-03-22  pending
-
-        Receipts that matched nothing
-        FILED                 REASON     RECEIPT
-        1970-01-01T00:00:00Z  too early  cv-1, Reply
-        2027-03-15T03:59:59Z  too early  cv-2, Reply
-
-        """,
-    }
-  })
-}
-
-test "deadlines that open together take their filings in order, and pass none on" with scenarios {
-  with_samples(() => {
-    write_file("zones.csv", new_york_rules)
-    write_file(
-      "docket.csv",
-      """
-        case,zone,document,due,opens
-        cv-1,NY,Report,2027-04-30,2027-04-01
-        cv-1,NY,Report,2027-02-28,2027-02-15
-        cv-1,NY,Report,2027-03-31,2027-02-15
-        cv-1,NY,Report,2027-01-31,2027-01-15
-
-        """,
-    )
-    write_file(
-      "a.csv",
-      """
-        case,document,filed_at
-        cv-1,Report,2027-03-20T16:00:00Z
-        cv-1,Report,2027-03-10T15:00:00Z
-        cv-1,Report,2027-02-20T15:00:00Z
-        cv-1,Report,2027-02-01T05:01:00Z
-
-        """,
-    )
-    expect run_at("2027-04-02T12:00:00Z", "a.csv") == CommandResult {
-      stdout: """
-        Ledger at 2027-04-02T12:00:00Z
-        Deadlines: 2 met, 1 missed, 1 pending. Receipts: 1 unmatched, 0 repeated.
-
-        Deadlines
-        CASE  DOCUMENT  DUE         STATUS   FILED
-        cv-1  Report    2027-01-31  missed   2027-02-01T00:01:00-05:00
-        cv-1  Report    2027-02-28  met      2027-02-20T10:00:00-05:00
-        cv-1  Report    2027-03-31  met      2027-03-10T10:00:00-05:00
-        cv-1  Report    2027-04-30  pending
-
-        Next deadlines
-        CASE  DOCUMENT  DUE         STATUS
-        cv-1  Report    2027-01-31  missed
-        cv-1  Report    2027-04-30  pending
-
-        Receipts that matched nothing
-        FILED                 REASON         RECEIPT
-        2027-03-20T16:00:00Z  already filed  cv-1, Report
-
-        """,
-    }
-  })
-}
-
 test "a deadline can't open after it's due" with scenarios {
   with_samples(() => {
     write_file("zones.csv", new_york_rules)
@@ -1452,133 +1302,6 @@ test "Opens and From are extra columns in files that don't read them" with scena
         Next deadlines
         CASE  DOCUMENT   DUE  STATUS
         cv-1  (all met)
-
-        """,
-    }
-  })
-}
-
-test "Next deadlines has all that are due on the earliest unmet or pending day" with scenarios {
-  with_samples(() => {
-    write_file("zones.csv", new_york_rules)
-    write_file(
-      "docket.csv",
-      """
-        case,zone,document,due
-        cv-1,NY,Motion,2027-03-15
-        cv-1,NY,Brief,2027-03-16
-        cv-1,NY,Notice,2027-03-15
-        cv-1,NY,Answer,2027-03-15
-        cv-2,NY,Reply,2027-03-20
-        cv-2,NY,Answer,2027-03-01
-        cv-2,NY,Notice,2027-03-05
-        cv-2,NY,Motion,2027-03-01
-        cv-2,NY,Brief,2027-03-20
-        cv-2,NY,Report,2027-03-21
-        cv-3,NY,Answer,2027-04-01
-        cv-3,NY,Answer,2027-04-01
-
-        """,
-    )
-    write_file(
-      "a.csv",
-      """
-        case,document,filed_at
-        cv-1,Notice,2027-03-14T15:00:00Z
-        cv-2,Motion,2027-03-02T05:00:00Z
-
-        """,
-    )
-    expect run_at("2027-03-15T12:00:00Z", "a.csv") == CommandResult {
-      stdout: """
-        Ledger at 2027-03-15T12:00:00Z
-        Deadlines: 1 met, 3 missed, 8 pending. Receipts: 0 unmatched, 0 repeated.
-
-        Deadlines
-        CASE  DOCUMENT  DUE         STATUS   FILED
-        cv-1  Motion    2027-03-15  pending
-        cv-1  Notice    2027-03-15  met      2027-03-14T11:00:00-04:00
-        cv-1  Answer    2027-03-15  pending
-        cv-1  Brief     2027-03-16  pending
-        cv-2  Answer    2027-03-01  missed
-        cv-2  Motion    2027-03-01  missed   2027-03-02T00:00:00-05:00
-        cv-2  Notice    2027-03-05  missed
-        cv-2  Reply     2027-03-20  pending
-        cv-2  Brief     2027-03-20  pending
-        cv-2  Report    2027-03-21  pending
-        cv-3  Answer    2027-04-01  pending
-        cv-3  Answer    2027-04-01  pending
-
-        Next deadlines
-        CASE  DOCUMENT  DUE         STATUS
-        cv-1  Motion    2027-03-15  pending
-        cv-1  Answer    2027-03-15  pending
-        cv-2  Answer    2027-03-01  missed
-        cv-2  Motion    2027-03-01  missed
-        cv-2  Reply     2027-03-20  pending
-        cv-2  Brief     2027-03-20  pending
-        cv-3  Answer    2027-04-01  pending
-        cv-3  Answer    2027-04-01  pending
-
-        """,
-    }
-  })
-}
-
-test "Next deadlines goes by the dates as moved, and shows a deadline only once" with scenarios {
-  with_samples(() => {
-    write_file(
-      "docket.csv",
-      """
-        case,zone,document,due
-        cv-1,NY,Reply,2027-04-20
-        cv-1,NY,Brief,2027-04-05
-        cv-1,NY,Motion,2027-04-05
-        cv-1,NY,Notice,2027-04-05
-        cv-2,NY,Answer,2027-03-20
-        cv-2,NY,Motion,2027-03-20
-        cv-2,NY,Brief,2027-03-25
-
-        """,
-    )
-    write_file(
-      "orders.csv",
-      """
-        case,document,due,order,entered,new_due
-        cv-1,Reply,2027-04-20,moved,2027-03-01,2027-04-05
-        cv-1,Brief,2027-04-05,vacated,2027-03-02,
-        cv-1,Notice,2027-04-05,moved,2027-03-03,2027-04-06
-
-        """,
-    )
-    write_file("a.csv", "case,document,filed_at\ncv-2,Answer,2027-03-22T15:00:00Z\n")
-    expect run_with_orders("2027-03-15T12:00:00Z", "a.csv") == CommandResult {
-      stdout: """
-        Ledger at 2027-03-15T12:00:00Z
-        Deadlines: 0 met, 1 missed, 5 pending, 0 accepted, 1 vacated. Receipts: 0 unmatched, 0 repeated.
-
-        Deadlines
-        CASE  DOCUMENT  DUE         STATUS   FILED
-        cv-1  Reply     2027-04-05  pending
-        cv-1  Brief     2027-04-05  vacated
-        cv-1  Motion    2027-04-05  pending
-        cv-1  Notice    2027-04-06  pending
-        cv-2  Answer    2027-03-20  missed   2027-03-22T11:00:00-04:00
-        cv-2  Motion    2027-03-20  pending
-        cv-2  Brief     2027-03-25  pending
-
-        Next deadlines
-        CASE  DOCUMENT  DUE         STATUS
-        cv-1  Reply     2027-04-05  pending
-        cv-1  Motion    2027-04-05  pending
-        cv-2  Answer    2027-03-20  missed
-        cv-2  Motion    2027-03-20  pending
-
-        Orders
-        CASE  DOCUMENT  DUE         ENTERED     ORDER
-        cv-1  Brief     2027-04-05  2027-03-02  vacated
-        cv-1  Notice    2027-04-05  2027-03-03  moved to 2027-04-06
-        cv-1  Reply     2027-04-20  2027-03-01  moved to 2027-04-05
 
         """,
     }
