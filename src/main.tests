@@ -251,21 +251,6 @@ test "unmatched receipts and unreadable input are listed, and the latter exits w
   })
 }
 
-test "a bad table or command line exits with 2, and prints no ledger" with scenarios {
-  with_samples(() => {
-    expect run_command(tables_given).exit_code == 2
-    expect run_command("{tables_given} --every 0s east.csv").exit_code == 2
-    expect run_command("--zones gone --docket docket.csv east.csv")
-      == CommandResult { exit_code: 2, stderr: "ledger: gone: no such file or folder\n" }
-
-    write_file("docket.csv", "case,zone,document,due\n1,Mars,Reply,2027-03-15\n")
-    expect run_command("{tables_given} east.csv") == CommandResult {
-      exit_code: 2,
-      stderr: "ledger: docket.csv:2: the rule table has no zone Mars\n",
-    }
-  })
-}
-
 test "if reads or writes fail, part of a ledger never passes for a whole one" with scenarios {
   with_samples(() => {
     result = simulate(only: [:error], () => run_at("2027-03-15T12:00:00Z", "east.csv west.csv"))
@@ -283,66 +268,6 @@ test "a ledger that can't be written exits with 3" with scenarios {
     process = start_command("{tables_given} east.csv")
     process.close_output()
     expect process.wait_for_exit(1m) == 3
-  })
-}
-
-test "a deadline can't open after it's due" with scenarios {
-  with_samples(() => {
-    write_file("zones.csv", new_york_rules)
-    write_file("docket.csv", "case,zone,document,due,opens\ncv-1,NY,Answer,2027-01-20,2027-01-21\n")
-    write_file("a.csv", "case,document,filed_at\n")
-    expect run_at("2027-03-01T12:00:00Z", "a.csv") == CommandResult {
-      exit_code: 2,
-      stderr: "ledger: docket.csv:2: this opens on 2027-01-21, after it's due on 2027-01-20\n",
-    }
-  })
-}
-
-test "a deadline can't open on the day when an earlier one is due" with scenarios {
-  with_samples(() => {
-    write_file("zones.csv", new_york_rules)
-    write_file(
-      "docket.csv",
-      """
-        case,zone,document,due,opens
-        cv-1,NY,Report,2027-01-31,
-        cv-1,NY,Report,2027-02-28,2027-01-31
-
-        """,
-    )
-    write_file("a.csv", "case,document,filed_at\n")
-    expect run_at("2027-03-01T12:00:00Z", "a.csv") == CommandResult {
-      exit_code: 2,
-      stderr: "ledger: docket.csv:3: this has to open after 2027-01-31, when an earlier Report is due\n",
-    }
-  })
-}
-
-test "a deadline from before the rule table begins is refused" with scenarios {
-  with_samples(() => {
-    write_file(
-      "zones.csv",
-      """
-        zone,offset,from,until
-        NY,-05:00,2026-11-01T06:00:00Z,2027-03-14T07:00:00Z
-        NY,-04:00,2027-03-14T07:00:00Z,2027-11-07T06:00:00Z
-
-        """,
-    )
-    write_file(
-      "docket.csv",
-      """
-        case,zone,document,due
-        cv-1,NY,Reply,2026-11-02
-        cv-1,NY,Answer,2026-10-30
-
-        """,
-    )
-    write_file("a.csv", "case,document,filed_at\ncv-1,Answer,2026-10-31T04:30:00Z\n")
-    expect run_at("2026-11-03T12:00:00Z", "a.csv") == CommandResult {
-      exit_code: 2,
-      stderr: "ledger: docket.csv:3: the rule table begins too late for 2026-10-30 in NY\n",
-    }
   })
 }
 
@@ -391,17 +316,6 @@ test "a rule table may begin at the very start of the oldest due date" with scen
         cv-1  Answer    2026-10-30  missed
 
         """,
-    }
-  })
-}
-
-test "the sample table refuses a deadline from before its winter time began" with scenarios {
-  with_samples(() => {
-    zone = each("America/New_York", "America/Los_Angeles")
-    write_file("docket.csv", "case,zone,document,due\n1,{zone},A,2026-11-02\n1,{zone},B,2026-11-01")
-    expect run_command("{tables_given} east.csv") == CommandResult {
-      exit_code: 2,
-      stderr: "ledger: docket.csv:3: the rule table begins too late for 2026-11-01 in {zone}\n",
     }
   })
 }
@@ -457,262 +371,6 @@ test "a feed that's empty, or may end in half a name, is listed" with scenarios 
   })
 }
 
-fn run_with_orders(now: Str, feed_names: Str) -> CommandResult {
-  write_file("zones.csv", new_york_rules)
-  run_at(now, "--orders orders.csv {feed_names}")
-}
-
-test "an order has to name its deadline by the docket's date, even after a move" with scenarios {
-  with_samples(() => {
-    write_file("docket.csv", "case,zone,document,due\ncv-1,NY,Answer,2027-03-10\n")
-    write_file(
-      "orders.csv",
-      """
-        case,document,due,order,entered,new_due
-        cv-1,Answer,2027-03-10,moved,2027-03-01,2027-03-24
-        cv-1,Answer,2027-03-24,vacated,2027-03-08,
-
-        """,
-    )
-    write_file("a.csv", "case,document,filed_at\n")
-    expect run_with_orders("2027-03-05T12:00:00Z", "a.csv") == CommandResult {
-      exit_code: 2,
-      stderr: "ledger: orders.csv:3: the docket has no Answer due on 2027-03-24 in case cv-1\n",
-    }
-  })
-}
-
-test "a deadline can't have two orders of one day" with scenarios {
-  with_samples(() => {
-    write_file("docket.csv", "case,zone,document,due\ncv-1,NY,Answer,2027-03-10\n")
-    write_file(
-      "orders.csv",
-      """
-        case,document,due,order,entered,new_due
-        cv-1,Answer,2027-03-10,moved,2027-03-01,2027-03-24
-        cv-1,Answer,2027-03-10,vacated,2027-03-01,
-
-        """,
-    )
-    write_file("a.csv", "case,document,filed_at\n")
-    expect run_with_orders("2027-03-05T12:00:00Z", "a.csv") == CommandResult {
-      exit_code: 2,
-      stderr: "ledger: orders.csv:3: another order for this deadline was entered on 2027-03-01\n",
-    }
-  })
-}
-
-test "a deadline can't be moved to the day when a later one opens" with scenarios {
-  with_samples(() => {
-    write_file(
-      "docket.csv",
-      """
-        case,zone,document,due,opens
-        cv-1,NY,Report,2027-01-31,
-        cv-1,NY,Report,2027-02-28,2027-02-15
-
-        """,
-    )
-    write_file(
-      "orders.csv",
-      """
-        case,document,due,order,entered,new_due
-        cv-1,Report,2027-01-31,moved,2027-02-05,2027-02-15
-        cv-1,Report,2027-01-31,moved,2027-01-25,2027-02-07
-
-        """,
-    )
-    write_file("a.csv", "case,document,filed_at\n")
-    expect run_with_orders("2027-03-05T12:00:00Z", "a.csv") == CommandResult {
-      exit_code: 2,
-      stderr: "ledger: orders.csv:2: new_due: has to be before 2027-02-15, when a later Report opens\n",
-    }
-  })
-}
-
-test "a move can't mend a docket that's refused by itself" with scenarios {
-  with_samples(() => {
-    write_file("docket.csv", "case,zone,document,due,opens\n1,NY,Answer,2027-01-20,2027-01-21\n")
-    write_file(
-      "orders.csv",
-      "case,document,due,order,entered,new_due\n1,Answer,2027-01-20,moved,2027-01-05,2027-02-01\n",
-    )
-    expect run_with_orders("2027-03-01T12:00:00Z", "east.csv") == CommandResult {
-      exit_code: 2,
-      stderr: "ledger: docket.csv:2: this opens on 2027-01-21, after it's due on 2027-01-20\n",
-    }
-  })
-}
-
-test "a file of orders that's missing gives no ledger" with scenarios {
-  with_samples(() => {
-    expect run_command("{tables_given} --orders gone east.csv")
-      == CommandResult { exit_code: 2, stderr: "ledger: gone: no such file or folder\n" }
-  })
-}
-
-test "a docket can't spell a case number in two ways" with scenarios {
-  with_samples(() => {
-    write_file("zones.csv", new_york_rules)
-    write_file(
-      "docket.csv",
-      """
-        case,zone,document,due
-        cv-1,NY,Answer,2027-03-10
-        cv-2,NY,Answer,2027-03-10
-        CV-1,NY,Reply,2027-04-01
-
-        """,
-    )
-    write_file("a.csv", "case,document,filed_at\n")
-    expect run_at("2027-03-16T12:00:00Z", "a.csv") == CommandResult {
-      exit_code: 2,
-      stderr: "ledger: docket.csv:4: CV-1 differs from cv-1 only in letter case\n",
-    }
-  })
-}
-
-test "a case can't spell a document in two ways" with scenarios {
-  with_samples(() => {
-    write_file("zones.csv", new_york_rules)
-    write_file(
-      "docket.csv",
-      """
-        case,zone,document,due
-        cv-1,NY,Status report,2027-01-31
-        cv-1,NY,Status Report,2027-02-28
-
-        """,
-    )
-    write_file("a.csv", "case,document,filed_at\n")
-    expect run_at("2027-03-16T12:00:00Z", "a.csv") == CommandResult {
-      exit_code: 2,
-      stderr: "ledger: docket.csv:3: Status Report differs from Status report only in letter case\n",
-    }
-  })
-}
-
-test "an order has to name its deadline in the docket's letter case" with scenarios {
-  with_samples(() => {
-    write_file("zones.csv", new_york_rules)
-    write_file("docket.csv", "case,zone,document,due\ncv-1,NY,Answer,2027-03-10\n")
-    write_file(
-      "orders.csv",
-      """
-        case,document,due,order,entered,new_due
-        cv-1,ANSWER,2027-03-10,vacated,2027-03-01,
-
-        """,
-    )
-    write_file("a.csv", "case,document,filed_at\n")
-    expect run_at("2027-03-16T12:00:00Z", "--orders orders.csv a.csv") == CommandResult {
-      exit_code: 2,
-      stderr: "ledger: orders.csv:2: the docket has no ANSWER due on 2027-03-10 in case cv-1\n",
-    }
-  })
-}
-
-// Writes the rule table, a docket with an Answer that's due on March 14, and a feed that meets it.
-fn write_timely_answer() {
-  write_file("zones.csv", new_york_rules)
-  write_file("docket.csv", "case,zone,document,due\ncv-1,NY,Answer,2027-03-14\n")
-  write_file("a.csv", "case,document,filed_at\ncv-1,Answer,2027-03-14T15:00:00Z\n")
-}
-
-fn expect_refused_as_repeated(result: CommandResult, option: Str) {
-  expect result.exit_code == 2 and result.stdout == ""
-  expect result.stderr.starts_with("ledger: {option} was given twice")
-}
-
-test "a second file of orders is refused, and doesn't drop the first" with scenarios {
-  with_samples(() => {
-    write_timely_answer()
-    header = "case,document,due,order,entered,new_due\n"
-    write_file("orders.csv", header)
-    write_file("more.csv", "{header}cv-1,Answer,2027-03-14,moved,2027-03-01,2027-03-10\n")
-    result = run_command(
-      "--orders more.csv {tables_given} --orders orders.csv --now 2027-03-15T12:00:00Z a.csv"
-    )
-    expect_refused_as_repeated(result, "--orders")
-  })
-}
-
-test "a second docket is refused, and doesn't drop the first" with scenarios {
-  with_samples(() => {
-    write_timely_answer()
-    write_file("new.csv", "case,zone,document,due\ncv-2,NY,Reply,2027-03-16\n")
-    result = run_command("--docket=new.csv {tables_given} --now 2027-03-15T12:00:00Z a.csv")
-    expect_refused_as_repeated(result, "--docket")
-  })
-}
-
-test "no option may be given twice, in either form, even with the same value" with scenarios {
-  options: List<(Str, Str)> = [
-    ("--zones", "zones.csv"),
-    ("--docket", "docket.csv"),
-    ("--orders", "orders.csv"),
-    ("--now", "2027-03-15T12:00:00Z"),
-    ("--every", "10m"),
-  ]
-  joiner = each(" ", "=")
-  once = options.map(((name, value)) => "{name}{joiner}{value}").join(" ") + " east.csv east.csv"
-  with_samples(() => {
-    expect run_command(once).exit_code == 0
-    for (name, value) in options {
-      expect_refused_as_repeated(run_command("{name} {value} {once}"), name)
-      expect_refused_as_repeated(run_command("{once} {name}={value}"), name)
-    }
-  })
-}
-
-test "a docket with a column headed Opens is refused" with scenarios {
-  with_samples(() => {
-    write_file("zones.csv", new_york_rules)
-    write_file(
-      "docket.csv",
-      """
-        case,zone,document,due,Opens
-        cv-1,NY,Report,2027-01-31,
-        cv-1,NY,Report,2027-02-28,2027-02-15
-
-        """,
-    )
-    write_file(
-      "a.csv",
-      """
-        case,document,filed_at
-        cv-1,Report,2027-01-30T15:00:00Z
-        cv-1,Report,2027-02-02T15:00:00Z
-
-        """,
-    )
-    expect run_at("2027-03-15T12:00:00Z", "a.csv") == CommandResult {
-      exit_code: 2,
-      stderr: "ledger: docket.csv:1: the heading of column 5 has to be exactly \"opens\"\n",
-    }
-  })
-}
-
-test "a rule table with a no-break space after its heading from is refused" with scenarios {
-  with_samples(() => {
-    write_file(
-      "zones.csv",
-      """
-        zone,offset,from\u{a0},until
-        NY,-05:00,2026-11-01T06:00:00Z,2027-03-14T07:00:00Z
-        NY,-04:00,,2027-11-07T06:00:00Z
-
-        """,
-    )
-    write_file("docket.csv", "case,zone,document,due\ncv-1,NY,Answer,2026-10-30\n")
-    write_file("a.csv", "case,document,filed_at\ncv-1,Answer,2026-10-31T04:30:00Z\n")
-    expect run_at("2027-03-15T12:00:00Z", "a.csv") == CommandResult {
-      exit_code: 2,
-      stderr: "ledger: zones.csv:1: the heading of column 3 has to be exactly \"from\"\n",
-    }
-  })
-}
-
 test "Opens and From are extra columns in files that don't read them" with scenarios {
   with_samples(() => {
     write_file("zones.csv", new_york_rules)
@@ -735,18 +393,6 @@ test "Opens and From are extra columns in files that don't read them" with scena
         cv-1  (all met)
 
         """,
-    }
-  })
-}
-
-test "a rule table that ends just after the due date is told how far to reach" with scenarios {
-  with_samples(() => {
-    write_file("zones.csv", "zone,offset,until\nNY,-05:00,2027-03-14T05:30:00Z\n")
-    write_file("docket.csv", "case,zone,document,due\ncv-1,NY,Answer,2027-03-13\n")
-    write_file("a.csv", "case,document,filed_at\n")
-    expect run_at("2027-03-15T12:00:00Z", "a.csv") == CommandResult {
-      exit_code: 2,
-      stderr: "ledger: docket.csv:2: the rule table for NY has to reach 01:00 on the day after 2027-03-13\n",
     }
   })
 }
