@@ -180,6 +180,47 @@ test "orders apply to a receipt whatever its letter case" {
     """)
 }
 
+test "spellings from several feeds are one receipt, whether or not it's matched" {
+  result = run(
+    docket: """
+      case,zone,document,due
+      cv-1,NY,Report,2027-01-31
+      cv-1,NY,Report,2027-02-28
+      """,
+    feeds: [
+      """
+        case,document,filed_at
+        cv-1,Report,2027-01-20T15:00:00Z
+        cv-9,REPORT,2027-01-21T15:00:00Z
+        CV-9,report,2027-01-21T15:00:00Z
+        """,
+      """
+        case,document,filed_at
+        CV-9,Report,2027-01-21T15:00:00Z
+        CV-1,REPORT,2027-01-20T15:00:00Z
+        """,
+    ],
+    now: "2027-03-01T12:00:00Z",
+  )
+  expect result == ledger("""
+    Ledger at 2027-03-01T12:00:00Z
+    Deadlines: 1 met, 1 missed, 0 pending. Receipts: 1 unmatched, 3 repeated.
+
+    Deadlines
+    CASE  DOCUMENT  DUE         STATUS  FILED
+    cv-1  Report    2027-01-31  met     2027-01-20T10:00:00-05:00
+    cv-1  Report    2027-02-28  missed
+
+    Next deadlines
+    CASE  DOCUMENT  DUE         STATUS
+    cv-1  Report    2027-02-28  missed
+
+    Receipts that matched nothing
+    FILED                 REASON        RECEIPT
+    2027-01-21T15:00:00Z  unknown case  CV-9, Report
+    """)
+}
+
 // Case cv-1 owes two reports. Each receipt is its names and a day in January. The answer has the
 // totals, and then the receipts that matched nothing.
 fn after_receipts(receipts: [(Str, Int)]) -> List<Text> {

@@ -251,6 +251,60 @@ test "one deadline may have several orders, and one order several deadlines" {
     """)
 }
 
+test "a move can make a filing late or undo a vacating, but doesn't take back an acceptance" {
+  result = run(
+    docket: """
+      case,zone,document,due
+      cv-1,NY,Answer,2027-03-10
+      cv-2,NY,Answer,2027-03-01
+      cv-3,NY,Brief,2027-03-01
+      """,
+    orders: """
+      case,document,due,order,entered,new_due
+      cv-3,Brief,2027-03-01,vacated,2027-02-20,
+      cv-1,Answer,2027-03-10,moved,2027-03-09,2027-03-05
+      cv-2,Answer,2027-03-01,moved,2027-03-06,2027-03-02
+      cv-2,Answer,2027-03-01,accepted,2027-03-05,
+      cv-3,Brief,2027-03-01,vacated,2027-02-01,
+      cv-3,Brief,2027-03-01,moved,2027-02-10,2027-04-01
+      """,
+    feeds: [
+      """
+        case,document,filed_at
+        cv-1,Answer,2027-03-08T15:00:00Z
+        cv-2,Answer,2027-03-04T15:00:00Z
+        cv-3,Brief,2027-02-15T15:00:00Z
+        """,
+    ],
+    now: "2027-03-15T12:00:00Z",
+  )
+  expect result == ledger("""
+    Ledger at 2027-03-15T12:00:00Z
+    Deadlines: 1 met, 1 missed, 0 pending, 1 accepted, 0 vacated. Receipts: 0 unmatched, 0 repeated.
+
+    Deadlines
+    CASE  DOCUMENT  DUE         STATUS    FILED
+    cv-1  Answer    2027-03-05  missed    2027-03-08T10:00:00-05:00
+    cv-2  Answer    2027-03-02  accepted  2027-03-04T10:00:00-05:00
+    cv-3  Brief     2027-04-01  met       2027-02-15T10:00:00-05:00
+
+    Next deadlines
+    CASE  DOCUMENT       DUE         STATUS
+    cv-1  Answer         2027-03-05  missed
+    cv-2  (nothing due)
+    cv-3  (all met)
+
+    Orders
+    CASE  DOCUMENT  DUE         ENTERED     ORDER
+    cv-1  Answer    2027-03-10  2027-03-09  moved to 2027-03-05
+    cv-2  Answer    2027-03-01  2027-03-05  accepted
+    cv-2  Answer    2027-03-01  2027-03-06  moved to 2027-03-02
+    cv-3  Brief     2027-03-01  2027-02-01  vacated
+    cv-3  Brief     2027-03-01  2027-02-10  moved to 2027-04-01
+    cv-3  Brief     2027-03-01  2027-02-20  vacated
+    """)
+}
+
 test "a file with no orders gives five counts, and no section" {
   result = run(
     docket: """

@@ -156,6 +156,24 @@ test "a docket can't name a zone that the rule table doesn't have" {
   expect result == refusal("docket.csv:2: the rule table has no zone Mars")
 }
 
+test "a case can't be in two zones" {
+  result = run(
+    zones: """
+      zone,offset,until
+      NY,-05:00,2027-03-14T07:00:00Z
+      NY,-04:00,2027-11-07T06:00:00Z
+      Guam,+10:00,
+      """,
+    docket: """
+      case,zone,document,due
+      cv-1,NY,Answer,2027-03-10
+      cv-2,Guam,Answer,2027-03-10
+      cv-1,Guam,Reply,2027-04-01
+      """,
+  )
+  expect result == refusal("docket.csv:4: case cv-1 is already in the zone NY")
+}
+
 test "a docket can't spell a case number in two ways" {
   result = run(docket: """
     case,zone,document,due
@@ -256,6 +274,22 @@ test "a deadline can't be moved to the day when a later one opens" {
   )
   expect result
     == refusal("orders.csv:2: new_due: has to be before 2027-02-15, when a later Report opens")
+}
+
+test "the rule table has to cover the day when a filing is accepted, but not that of a move" {
+  result = run(
+    docket: """
+      case,zone,document,due
+      cv-1,NY,Answer,2027-11-01
+      """,
+    orders: """
+      case,document,due,order,entered,new_due
+      cv-1,Answer,2027-11-01,moved,2027-11-20,2027-11-06
+      cv-1,Answer,2027-11-01,accepted,2027-11-07,
+      """,
+  )
+  expect result
+    == refusal("orders.csv:3: the rule table for NY has to reach 01:00 on the day after 2027-11-07")
 }
 
 test "a move can't mend a docket that's refused by itself" {
