@@ -9,6 +9,7 @@ import re
 import signal
 import subprocess
 
+ZONES = os.path.join(os.path.dirname(__file__), "../sample/zones.csv")
 ROUNDS = 30
 STEPS = 8
 CHANGED = "the feed changed after it was read"
@@ -66,8 +67,7 @@ def warned_of(ledger):
 
 
 signal.alarm(120)
-write("zones.csv", b"zone,offset,until\nGuam,+10:00,\n")
-write("docket.csv", b"case,zone,document,due\n1,Guam,Answer,2027-03-15\n")
+write("docket.csv", b"case,zone,document,due\n1,Pacific/Guam,Answer,2027-03-15\n")
 
 rng = random.Random(1)
 for folder in map(str, range(ROUNDS)):
@@ -82,7 +82,7 @@ for folder in map(str, range(ROUNDS)):
 
     os.mkfifo(f"{folder}/pipe")
     program = subprocess.Popen(
-        [os.environ["PROGRAM"], "--zones", "zones.csv", "--docket", "docket.csv", "--every", "5ms",
+        [os.environ["PROGRAM"], "--zones", ZONES, "--docket", "docket.csv", "--every", "5ms",
          f"{folder}/pipe", *given],
         env={**os.environ, "STET_CORES": str(rng.randint(1, 4))}, stdout=subprocess.PIPE,
         stderr=subprocess.DEVNULL, text=True)

@@ -8,6 +8,7 @@ import random
 import subprocess
 import threading
 
+ZONES = os.path.join(os.path.dirname(__file__), "../sample/zones.csv")
 ROUNDS = 40
 RECEIPTS = 3000  # In each feed. They're more than a pipe holds, so they take several reads.
 
@@ -39,16 +40,13 @@ def start_feed(number, kind, folder):
     return names, descriptors
 
 
-with open("zones.csv", "w") as file:
-    file.write("zone,offset,until\nGuam,+10:00,\n")
-
 rng = random.Random(1)
 for folder in map(str, range(ROUNDS)):
     os.mkdir(folder)
     kinds = rng.choices(["file", "named pipe", "unnamed pipe"], k=rng.randint(1, 5))
     with open("docket.csv", "w") as file:
         file.write("case,zone,document,due\n")
-        file.writelines(f"{number}-{n},Guam,Answer,2027-03-15\n"
+        file.writelines(f"{number}-{n},Pacific/Guam,Answer,2027-03-15\n"
                         for number in range(len(kinds)) for n in range(RECEIPTS))
 
     given, inherited, repeats = [], [], 0
@@ -62,7 +60,7 @@ for folder in map(str, range(ROUNDS)):
 
     rng.shuffle(given)
     result = subprocess.run(
-        [os.environ["PROGRAM"], "--zones", "zones.csv", "--docket", "docket.csv",
+        [os.environ["PROGRAM"], "--zones", ZONES, "--docket", "docket.csv",
          "--now", "2027-03-16T00:00:00Z", *given],
         env={**os.environ, "STET_CORES": str(rng.randint(1, 4))}, pass_fds=inherited,
         stdout=subprocess.PIPE, text=True, timeout=60)

@@ -1,9 +1,13 @@
 #!/bin/sh
 # A receipt is added to a file while a pipe keeps the run going. It isn't read, so the ledger warns.
 set -e
+sample=$(dirname "$0")/../sample
 
-printf 'zone,offset,until\nGuam,+10:00,\n' > zones.csv
-printf 'case,zone,document,due\n1,Guam,Answer,2027-03-15\n1,Guam,Reply,2027-03-15\n' > docket.csv
+cat > docket.csv <<END
+case,zone,document,due
+1,Pacific/Guam,Answer,2027-03-15
+1,Pacific/Guam,Reply,2027-03-15
+END
 printf 'case,document,filed_at\n1,Answer,2027-03-15T01:00:00Z\n' > a.csv
 mkfifo night
 : > out
@@ -19,8 +23,8 @@ mkfifo night
 } > night &
 
 code=0
-"$PROGRAM" --zones zones.csv --docket docket.csv --now 2027-03-16T00:00:00Z --every 50ms \
-  a.csv night > out || code=$?
+"$PROGRAM" --zones "$sample/zones.csv" --docket docket.csv --now 2027-03-16T00:00:00Z \
+  --every 50ms a.csv night > out || code=$?
 wait
 tail -n 14 out > last
 diff - last <<END

@@ -4,21 +4,20 @@ import os
 import signal
 import subprocess
 
+ZONES = os.path.join(os.path.dirname(__file__), "../sample/zones.csv")
 FEEDS = 9  # This is more than the program has cores.
 signal.alarm(60)
 
-with open("zones.csv", "w") as file:
-    file.write("zone,offset,until\nGuam,+10:00,\n")
 with open("docket.csv", "w") as file:
     file.write("case,zone,document,due\n")
-    file.writelines(f"{n},Guam,Answer,2027-03-15\n" for n in range(FEEDS))
+    file.writelines(f"{n},Pacific/Guam,Answer,2027-03-15\n" for n in range(FEEDS))
 
 names = [f"feed{n}" for n in range(FEEDS)]
 for name in names:
     os.mkfifo(name)
 
 program = subprocess.Popen(
-    [os.environ["PROGRAM"], "--zones", "zones.csv", "--docket", "docket.csv",
+    [os.environ["PROGRAM"], "--zones", ZONES, "--docket", "docket.csv",
      "--now", "2027-03-15T12:00:00Z", "--every", "20ms", *names],
     env={**os.environ, "STET_CORES": "2"}, stdout=subprocess.PIPE, text=True)
 
