@@ -66,13 +66,9 @@ fn Target.names(self, deadline: Deadline) -> Bool {
   @due == deadline.due and @document == deadline.document
 }
 
-spec fn is_covered(date: Date, draft: Draft) -> Bool {
-  draft.zone.covers(date) and not draft.zone.begins_too_late_for(date)
-}
-
 // The date is covered, and is from the deadline's own opening until before any later one's.
 spec fn can_be_due(draft: Draft, target: Target, date: Date) -> Bool {
-  is_covered(date, draft) and every moved in draft.owed {
+  draft.zone.covers(date) and every moved in draft.owed {
     if moved.document == target.document and moved.due == target.due {
       not (moved.opens is some(ours) and date < ours) and every other in draft.owed {
         if other.document == moved.document and other.opens is some(theirs) {
@@ -85,13 +81,13 @@ spec fn can_be_due(draft: Draft, target: Target, date: Date) -> Bool {
 
 // The order at `at` names a deadline, and none above it does on the same day. Unless it's a move,
 // the rule table covers its day.
-spec fn is_in_order(table: [(Int, Order)], at: Int, drafts: Map<Text, Draft>) -> Bool {
+spec fn is_valid(table: [(Int, Order)], at: Int, drafts: Map<Text, Draft>) -> Bool {
   order = table.get(at)?.1 else return false
   draft = drafts.get(order.target.case) else return false
   (any each in draft.owed {
     each.document == order.target.document and each.due == order.target.due
   })
-    and (order.ruling is :moved(_) or is_covered(order.entered, draft))
+    and (order.ruling is :moved(_) or draft.zone.covers(order.entered))
     and every i in 0..at {
       table[i].1.target != order.target or table[i].1.entered != order.entered
     }
@@ -108,13 +104,13 @@ spec fn fits_if_final(order: Order, table: [(Int, Order)], drafts: Map<Text, Dra
 
 fn check_orders(table: [(Int, Order)], drafts: Map<Text, Draft>) {
   claim succeeds == every at in 0..table.size {
-    is_in_order(table, at, drafts) and fits_if_final(table[at].1, table, drafts)
+    is_valid(table, at, drafts) and fits_if_final(table[at].1, table, drafts)
   }
 
   var days_taken = Set<(Target, Date)>()
   var last_moved = Map<Target, Date>()
   for at, (line, Order { target, entered, ruling }) in table {
-    invariant every i in 0..at { is_in_order(table, i, drafts) }
+    invariant every i in 0..at { is_valid(table, i, drafts) }
     invariant every taken: (Target, Date) {
       days_taken.has(taken) == any i in 0..at { (table[i].1.target, table[i].1.entered) == taken }
     }

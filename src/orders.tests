@@ -21,14 +21,14 @@ fn file_of(lines: [Text]) -> Text {
 // Returns the line and the message with which the orders are refused.
 fn file_refusal(contents: Str) -> Text {
   _ = parse_orders(contents, sample_drafts()) catch e { return "{e.line}: {e.message}" }
-  "taken"
+  "not refused"
 }
 
 test file_refusal {
   ""                                        => "1: the file is empty"
   "case,document,due,order,entered"         => "1: expected a header with the columns case,document,due,order,entered,new_due"
-  "case,document,due,order,entered,new_due" => "taken"
-  "new_due,entered,judge,order,due,document,case\r\n\r\n ,2027-02-01,Lee, vacated ,2027-03-01,Brief,1" => "taken"
+  "case,document,due,order,entered,new_due" => "not refused"
+  "new_due,entered,judge,order,due,document,case\r\n\r\n ,2027-02-01,Lee, vacated ,2027-03-01,Brief,1" => "not refused"
 }
 
 fn refusal(lines: [Text]) -> Text { file_refusal(file_of(lines)) }
@@ -53,20 +53,20 @@ fn january_refusal(orders: [Str]) -> Text {
 test january_refusal {
   ["vacated,2027-01-05,", "accepted,2027-01-06,", "vacated,2027-01-05,"] => "4: another order for this deadline was entered on 2027-01-05"
   ["moved,2027-01-05,2027-03-01", "moved,2027-01-05,2027-02-01"] => "3: another order for this deadline was entered on 2027-01-05"
-  ["moved,2027-01-05,2027-02-14"]                                => "taken"
+  ["moved,2027-01-05,2027-02-14"]                                => "not refused"
   ["moved,2027-01-05,2027-02-15"]                                => "2: new_due: has to be before 2027-02-15, when a later Report opens"
-  ["moved,2027-01-06,2027-02-14", "moved,2027-01-05,9999-12-31"] => "taken"
+  ["moved,2027-01-06,2027-02-14", "moved,2027-01-05,9999-12-31"] => "not refused"
   ["vacated,2027-01-06,", "moved,2027-01-05,2027-02-15"]         => "3: new_due: has to be before 2027-02-15, when a later Report opens"
-  ["moved,1990-01-01,2027-01-01"]                                => "taken"
+  ["moved,1990-01-01,2027-01-01"]                                => "not refused"
   ["moved,2027-01-05,2026-12-31"]                                => "2: the rule table begins too late for 2026-12-31 in UTC"
   ["moved,2027-01-05,2027-12-31"]                                => "2: the rule table for UTC has to reach 01:00 on the day after 2027-12-31"
-  ["vacated,2027-01-01,", "accepted,2027-12-30,"]                => "taken"
+  ["vacated,2027-01-01,", "accepted,2027-12-30,"]                => "not refused"
   ["accepted,2026-12-31,"]                                       => "2: the rule table begins too late for 2026-12-31 in UTC"
   ["vacated,2027-01-05,", "vacated,2027-12-31,"]                 => "3: the rule table for UTC has to reach 01:00 on the day after 2027-12-31"
 }
 
 test "a deadline can be moved to the day when it opens, and no earlier" {
-  expect refusal(["1,Report,2027-02-28,moved,2027-02-01,2027-02-15"]) == "taken"
+  expect refusal(["1,Report,2027-02-28,moved,2027-02-01,2027-02-15"]) == "not refused"
   expect refusal(["1,Report,2027-02-28,moved,2027-02-01,2027-02-14"])
     == "2: new_due: can't be before 2027-02-15, when this deadline opens"
 }
@@ -77,7 +77,7 @@ test "orders of one day for other deadlines don't clash, and nor does another's 
     "1,Report,2027-02-28,vacated,2027-01-05,",
     "1,Brief,2027-03-01,moved,2027-01-05,2027-02-20",
     "2,Report,2027-01-31,moved,2027-01-05,2027-02-20",
-  ]) == "taken"
+  ]) == "not refused"
 }
 
 fn drafts_after(lines: [Text]) -> Map<Text, Draft> {
@@ -141,7 +141,7 @@ fn Need.refusal(self, offset: Str, end: Str) -> Text {
     return "orders: {e.message}"
   }
 
-  "taken"
+  "not refused"
 }
 
 test "a rule table that ends too soon is told the very time that would be enough" {
@@ -154,7 +154,7 @@ test "a rule table that ends too soon is told the very time that would be enough
         == if end < "2027-03-14T01:00:00" {
           "{need.file}: the rule table for Z has to reach 01:00 on the day after 2027-03-13"
         } else {
-          "taken"
+          "not refused"
         }
     }
   }

@@ -45,7 +45,7 @@ pub fn RowReader.read<T: csv.Csv + Owned>(edit self, line: [u8]) -> T? {
 
 // Without this check, a feed with one receipt and no header would pass for an empty one.
 fn RowReader.check_header(edit self, columns: [Text]) {
-  for column in @optional { @check_spelling(column) }
+  for column in @optional { @check_optional_heading(column) }
   for column in columns {
     count = @reader.names.count(name => name.trim() == column)
     if count == 0 and not @optional.has(column) {
@@ -70,7 +70,7 @@ fn spells(heading: Str, column: Str) -> Bool {
 }
 
 // An optional column that's misspelled would pass for an extra one, and do nothing.
-fn RowReader.check_spelling(self, column: Str) {
+fn RowReader.check_optional_heading(self, column: Str) {
   for at, heading in @reader.names {
     if spells(heading, column) and heading.trim_chars(heading_spaces) != column {
       fail @bad_line("the heading of column {at + 1} has to be exactly \"{column}\"")

@@ -125,9 +125,7 @@ spec fn times_listed(docket: [(Int, DocketRow)], number: Str, owed: Deadline) ->
 }
 
 spec fn DocketRow.is_covered_by(self, zone: Zone) -> Bool {
-  zone.covers(@due)
-    and not zone.begins_too_late_for(@due)
-    and not (@opens is some(opens) and zone.begins_too_late_for(opens))
+  zone.covers(@due) and not (@opens is some(opens) and zone.begins_too_late_for(opens))
 }
 
 // The row opens by its due date, and after the due date of each one for its case and document that
@@ -159,7 +157,7 @@ pub spec fn have_their_own_keys(drafts: Map<Text, Draft>) -> Bool {
 
 // Fails unless the rule table covers the days from `first` to `last`.
 pub fn check_covered(line: Int, zone_name: Str, zone: Zone, first: Date, last: Date) {
-  if not zone.covers(last) {
+  if zone.ends_too_soon_for(last) {
     fail BadLine {
       line,
       message: "the rule table for {zone_name} has to reach 01:00 on the day after {last}",
@@ -202,7 +200,7 @@ fn check_opens(line: Int, row: DocketRow, owed: [Deadline]) {
 }
 
 // Receipts are matched whatever their letter case, so they couldn't tell two spellings apart.
-fn check_spelling(line: Int, name: Str, first_spelling: Str) {
+fn check_letter_case(line: Int, name: Str, first_spelling: Str) {
   if name != first_spelling {
     fail BadLine { line, message: "{name} differs from {first_spelling} only in letter case" }
   }
@@ -278,9 +276,9 @@ fn drafts_of(docket: [(Int, DocketRow)], known_zones: Map<Text, Frozen<Zone>>) -
       else fail BadLine { line, message: "the rule table has no zone {row.zone}" }
     check_covered(line, row.zone, zone, min(row.opens else row.due, row.due), row.due)
 
-    check_spelling(line, row.case, numbers.get_or_insert(names.key(row.case), row.case))
+    check_letter_case(line, row.case, numbers.get_or_insert(names.key(row.case), row.case))
     document_key = (row.case[..], names.key(row.document))
-    check_spelling(line, row.document, documents.get_or_insert(document_key, row.document))
+    check_letter_case(line, row.document, documents.get_or_insert(document_key, row.document))
 
     edit draft = drafts.get_or_insert(row.case, Draft { zone_name: row.zone, zone })
     if draft.zone_name != row.zone {

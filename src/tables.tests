@@ -11,7 +11,7 @@ const zone_table = """
 // Returns the line and the message with which a table is refused.
 fn refusal(parse: fn() fails BadLine) -> Text {
   parse() catch e { return "{e.line}: {e.message}" }
-  "accepted"
+  "not refused"
 }
 
 fn zones_refusal(lines: Str) -> Text {
@@ -65,7 +65,7 @@ test "a docket may be a spreadsheet's export, with its rows and columns in any o
 }
 
 test docket_refusal {
-  ""                             => "accepted"
+  ""                             => "not refused"
   "1,Mars,Answer,2027-03-01"     => "2: the rule table has no zone Mars"
   "1,New_York,Answer,2028-03-12" => "2: the rule table for New_York has to reach 01:00 on the day after 2028-03-12"
   "1,Guam,Answer,2027-03-01\n1,New_York,Reply,2027-04-01" => "3: case 1 is already in the zone Guam"
@@ -103,13 +103,13 @@ fn opens_refusal(lines: [Str]) -> Text {
 
 test opens_refusal {
   ["1,A,2027-02-29,2027-03-01"]                              => "2: opens: must be a date, such as 2026-01-02"
-  ["1,A,2027-03-01,2027-03-01"]                              => "accepted"
+  ["1,A,2027-03-01,2027-03-01"]                              => "not refused"
   ["1,A,2027-03-02,2027-03-01"]                              => "2: this opens on 2027-03-02, after it's due on 2027-03-01"
-  ["1,A,,2027-01-31", "1,A,2027-02-01,2027-02-28"]           => "accepted"
+  ["1,A,,2027-01-31", "1,A,2027-02-01,2027-02-28"]           => "not refused"
   ["1,A,2027-01-31,2027-02-28", "1,A,,2027-01-31"]           => "2: this has to open after 2027-01-31, when an earlier A is due"
   ["1,A,,2027-03-31", "1,A,2027-02-01,2027-02-28"]           => "3: this has to open after 2027-03-31, when an earlier A is due"
-  ["1,A,2027-01-01,2027-01-31", "1,A,2027-01-01,2027-02-28"] => "accepted"
-  ["1,A,,2027-03-31", "1,B,2027-02-01,2027-02-28", "2,A,2027-02-01,2027-02-28"] => "accepted"
+  ["1,A,2027-01-01,2027-01-31", "1,A,2027-01-01,2027-02-28"] => "not refused"
+  ["1,A,,2027-03-31", "1,B,2027-02-01,2027-02-28", "2,A,2027-02-01,2027-02-28"] => "not refused"
 }
 
 // Each row is `case,document`.
@@ -121,9 +121,9 @@ test spelling_refusal {
   ["a,X", "a,X", "b,X", "A,Y", "A,Y"] => "5: A differs from a only in letter case"
   ["a,Xy", "b,xY", "a,Z", "a,xY"]     => "5: xY differs from Xy only in letter case"
   ["a,X", "a,x", "A,X"]               => "3: x differs from X only in letter case"
-  ["a,X", "b,x", "x,A"]               => "accepted"
-  ["é,É", "É,É", "é,é"]               => "accepted"
-  ["a,[", "a,\{", "@,X", "`,X"]       => "accepted"
+  ["a,X", "b,x", "x,A"]               => "not refused"
+  ["é,É", "É,É", "é,é"]               => "not refused"
+  ["a,[", "a,\{", "@,X", "`,X"]       => "not refused"
 }
 
 test "a zone and a column have to be named in their own letter case" {
@@ -151,10 +151,10 @@ fn from_refusal(lines: [(Str, Int?, Int?)]) -> Text {
 }
 
 test from_refusal {
-  [("A", 10, none)]                => "accepted"
+  [("A", 10, none)]                => "not refused"
   [("A", 10, 10)]                  => "2: from: has to be before until"
   [("A", 11, 10)]                  => "2: from: has to be before until"
-  [("A", 10, 12), ("B", 13, 14), ("A", 12, 15), ("A", none, none)] => "accepted"
+  [("A", 10, 12), ("B", 13, 14), ("A", 12, 15), ("A", none, none)] => "not refused"
   [("A", 10, 12), ("A", 11, 15)]   => "3: from: has to be blank, or when the last row for A ends"
   [("A", none, 12), ("A", 13, 15)] => "3: from: has to be blank, or when the last row for A ends"
   [("A", 10, none), ("A", 12, 15)] => "3: from: has to be blank, or when the last row for A ends"

@@ -105,25 +105,28 @@ pub fn Zone.begins_too_late_for(self, date: Date) -> Bool {
   date.start_of_day().micros() - @first * micros_per_minute < start.micros()
 }
 
-// Whether the rule table reaches an hour past midnight on `due`. If not, a change of clocks that it
-// doesn't list could move that midnight, or go back across it.
-pub fn Zone.covers(self, due: Date) -> Bool {
-  claim result
-    == if @end is some(end) { @clock_since(due, end) >= 25 * 3600 * 1_000_000 } else { true }
+// Whether the rule table ends before 01:00 on the day after `date`. If so, a change of clocks that
+// it doesn't list could move that midnight, or go back across it.
+pub fn Zone.ends_too_soon_for(self, date: Date) -> Bool {
+  claim result == (@end is some(end) and @clock_since(date, end) < 25 * 3600 * 1_000_000)
 
-  end = @end else return true
-  local_day(end, @offset_at(end) - 60) > due.day_number()
+  end = @end else return false
+  local_day(end, @offset_at(end) - 60) <= date.day_number()
 }
 
-// The end of the table can't change a verdict on a date that it covers. `whole` is any zone that
-// agrees with `known` until that ends, and is never more than an hour behind it afterward.
+pub spec fn Zone.covers(self, date: Date) -> Bool {
+  not @begins_too_late_for(date) and not @ends_too_soon_for(date)
+}
+
+// The end of the table can't change a verdict on a date that it reaches past. `whole` is any zone
+// that agrees with `known` until that ends, and is never more than an hour behind it afterward.
 pub proof fn the_rest_of_the_table_is_not_needed(
   known: Zone,
   whole: Zone,
   filed_at: Moment,
   due: Date,
 ) {
-  require known.covers(due)
+  require not known.ends_too_soon_for(due)
   require if known.end is some(end) and end <= filed_at {
     whole.offset_at(filed_at) >= known.offset_at(filed_at) - 60
   } else {

@@ -39,22 +39,22 @@ test "when clocks go back from 00:01 to 23:01, the day ends twice" {
   expect_day_ends(st_johns, "2010-11-06", "2010-11-07T03:30:00Z")
 }
 
-test "a zone covers the days that end before its table does" {
-  expect new_york().covers(date("2028-03-11"))
-  expect not new_york().covers(date("2028-03-12"))
-  expect Zone(0, none).covers(date("9999-12-31"))
+test "a zone lasts long enough for the days that end before its table does" {
+  expect not new_york().ends_too_soon_for(date("2028-03-11"))
+  expect new_york().ends_too_soon_for(date("2028-03-12"))
+  expect not Zone(0, none).ends_too_soon_for(date("9999-12-31"))
 
   // The table ends at 24:00, and doesn't say whether the clocks then go back.
-  expect not Zone(-180, moment("2027-04-04T03:00:00Z")).covers(date("2027-04-03"))
+  expect Zone(-180, moment("2027-04-04T03:00:00Z")).ends_too_soon_for(date("2027-04-03"))
 }
 
-test "a zone doesn't cover a day that its next change of clocks could bring back" {
+test "a zone ends too soon for a day that its next change of clocks could bring back" {
   // St. John's went back from 00:01 to 23:01, so a table that ends there would call 23:59:59 late.
-  expect not Zone(-150, moment("2010-11-07T02:31:00Z")).covers(date("2010-11-06"))
-  expect Zone(-150, moment("2010-11-07T02:31:00Z")).covers(date("2010-11-05"))
+  expect Zone(-150, moment("2010-11-07T02:31:00Z")).ends_too_soon_for(date("2010-11-06"))
+  expect not Zone(-150, moment("2010-11-07T02:31:00Z")).ends_too_soon_for(date("2010-11-05"))
 
   // Havana goes back from 01:00, but only as far as 00:00.
-  expect Zone(-240, moment("2027-11-07T05:00:00Z")).covers(date("2027-11-06"))
+  expect not Zone(-240, moment("2027-11-07T05:00:00Z")).ends_too_soon_for(date("2027-11-06"))
 }
 
 test "offsets have to come in order" {
