@@ -5,11 +5,13 @@ import system
 import tasks
 import time { Timestamp }
 import ./docket { Docket, SharedDocket }
+import ./docket_table
+import ./drafts { cases_of }
 import ./feeds { ProblemList, Problems }
 import ./orders { Order }
 import ./report
 import ./rows { BadLine }
-import ./tables
+import ./rule_table
 
 // Nothing marks a deadline without also advancing its case.
 claim never uses SharedDocket.mark except [docket.ingest]
@@ -45,11 +47,11 @@ fn read_table<T: Owned>(file: cli.File, parse: fn([u8]) -> T fails BadLine) -> T
 
 // Returns the docket with the orders applied, and the orders if a file of them was given.
 fn read_docket(options: Options) -> (Docket, List<Order>?) {
-  zones = read_table(options.zones, tables.parse_zones)
-  drafts = read_table(options.docket, contents => tables.parse_docket(contents, zones))
-  file = options.orders else return (Docket(tables.cases_of(drafts)), none)
+  zones = read_table(options.zones, rule_table.parse_zones)
+  drafts = read_table(options.docket, contents => docket_table.parse_docket(contents, zones))
+  file = options.orders else return (Docket(cases_of(drafts)), none)
   court_orders = read_table(file, contents => orders.parse_orders(contents, drafts))
-  (Docket(tables.cases_of(orders.apply(drafts, court_orders))), court_orders)
+  (Docket(cases_of(orders.apply(drafts, court_orders))), court_orders)
 }
 
 // Returns whether the ledger lists input that couldn't be read. Ends the program if the output

@@ -2,8 +2,9 @@
 import csv
 import time { Date }
 import ./cases { Case, Deadline, Relief }
+import ./drafts { Draft }
 import ./rows { BadLine, Name }
-import ./tables { Draft }
+import ./rule_table
 
 data OrderRow { case: Name, document: Name, due: Date, order: Text, entered: Date, new_due: Date? }
 OrderRow is csv.Csv
@@ -142,7 +143,7 @@ fn check_orders(table: [(Int, Order)], drafts: Map<Text, Draft>) {
       last_moved[target] = max(last_moved.get(target) else entered, entered)
     } else {
       draft = drafts[target.case]
-      tables.check_covered(line, draft.zone_name, draft.zone, entered, entered)
+      rule_table.check_covered(line, draft.zone_name, draft.zone, entered, entered)
     }
   }
 
@@ -159,7 +160,7 @@ fn check_orders(table: [(Int, Order)], drafts: Map<Text, Draft>) {
 fn check_move(line: Int, draft: Draft, target: Target, new_due: Date) {
   claim succeeds == can_be_due(draft, target, new_due)
 
-  tables.check_covered(line, draft.zone_name, draft.zone, new_due, new_due)
+  rule_table.check_covered(line, draft.zone_name, draft.zone, new_due, new_due)
   for moved in draft.owed {
     if not target.names(moved) { continue }
     if moved.opens is some(opens) and new_due < opens {

@@ -1,4 +1,5 @@
-import ./samples { date, vacated }
+import ./docket_table
+import ./samples { date, refusal_of, vacated }
 
 // The rule table covers the due dates from January 1 to December 30.
 const zone_table = "zone,offset,from,until\nUTC,+00:00,2027-01-01T00:00:00Z,2028-01-01T00:00:00Z"
@@ -11,17 +12,15 @@ const docket = """
   """
 
 fn sample_drafts() -> Map<Text, Draft> {
-  tables.parse_docket(docket, tables.parse_zones(zone_table))
+  docket_table.parse_docket(docket, rule_table.parse_zones(zone_table))
 }
 
 fn file_of(lines: [Text]) -> Text {
   "case,document,due,order,entered,new_due\n" + lines.join("\n")
 }
 
-// Returns the line and the message with which the orders are refused.
 fn file_refusal(contents: Str) -> Text {
-  _ = parse_orders(contents, sample_drafts()) catch e { return "{e.line}: {e.message}" }
-  "not refused"
+  refusal_of(() => { _ = parse_orders(contents, sample_drafts()) })
 }
 
 test file_refusal {
@@ -108,9 +107,9 @@ test brief_after {
 }
 
 test "an order doesn't touch a deadline that was moved to the date that it names" {
-  drafts = tables.parse_docket(
+  drafts = docket_table.parse_docket(
     "case,zone,document,due\n1,UTC,Report,2027-01-31\n1,UTC,Report,2027-02-28",
-    tables.parse_zones(zone_table),
+    rule_table.parse_zones(zone_table),
   )
   file = file_of([
     "1,Report,2027-01-31,moved,2027-01-05,2027-02-28",
@@ -132,8 +131,8 @@ table Need | due: Str     | order: Str                    | file: Str = "orders"
 
 // The rule table ends at `end`, which is a time on the court's clock.
 fn Need.refusal(self, offset: Str, end: Str) -> Text {
-  zones = tables.parse_zones("zone,offset,until\nZ,{offset},{end}{offset}")
-  drafts = tables.parse_docket("case,zone,document,due\n1,Z,A,{@due}", zones) catch e {
+  zones = rule_table.parse_zones("zone,offset,until\nZ,{offset},{end}{offset}")
+  drafts = docket_table.parse_docket("case,zone,document,due\n1,Z,A,{@due}", zones) catch e {
     return "docket: {e.message}"
   }
 

@@ -1,6 +1,7 @@
-// Values that the tests of several modules use.
+// Values and helpers that the tests of several modules use.
 import time { Date, Offset }
 import ./cases { Relief }
+import ./rows { BadLine }
 import ./zones { Zone }
 
 pub fn moment(text: Str) -> Moment { time.parse(text) else panic("that isn't a timestamp") }
@@ -24,4 +25,10 @@ pub fn new_york() -> Zone {
   expect zone.extend(-240, moment("2027-11-07T06:00:00Z"))
   expect zone.extend(-300, moment("2028-03-12T07:00:00Z"))
   zone
+}
+
+// Returns the line and the message with which a table is refused.
+pub fn refusal_of(parse: fn() fails BadLine) -> Text {
+  parse() catch e { return "{e.line}: {e.message}" }
+  "not refused"
 }

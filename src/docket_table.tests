@@ -1,57 +1,6 @@
-import ./samples { date, new_york }
-
-const zone_table = """
-  zone,offset,until
-  New_York,-05:00,2027-03-14T07:00:00Z
-  Guam,+10:00,
-  New_York,-04:00,2027-11-07T06:00:00Z
-  New_York,-05:00,2028-03-12T07:00:00Z
-  """
-
-// Returns the line and the message with which a table is refused.
-fn refusal(parse: fn() fails BadLine) -> Text {
-  parse() catch e { return "{e.line}: {e.message}" }
-  "not refused"
-}
-
-fn zones_refusal(lines: Str) -> Text {
-  refusal(() => { _ = parse_zones("zone,offset,until\n{lines}") })
-}
-
-fn docket_refusal(lines: Str) -> Text {
-  refusal(() => {
-    _ = parse_docket("case,zone,document,due\n{lines}", parse_zones(zone_table))
-  })
-}
-
-test parse_offset {
-  "-05:00"    => -300
-  "-03:30"    => -210
-  "+05:45"    => 345
-  "+24:00"    => none
-  "005:00"    => none
-  "-5"        => none
-  "-05:00:00" => none
-}
-
-test "every offset reads as its minutes" {
-  for minutes in 0..24 * 60 {
-    clock = "{(minutes / 60).zero_pad(2)}:{(minutes % 60).zero_pad(2)}"
-    expect parse_offset("+{clock}") == minutes and parse_offset("-{clock}") == -minutes
-  }
-}
-
-test "a zone's rows needn't be together" {
-  expect parse_zones(zone_table)
-    == Map.of_pairs([("New_York", Frozen.of(new_york())), ("Guam", Frozen.of(Zone(600, none)))])
-}
-
-test zones_refusal {
-  "A,EST,"                       => "2: offset: expected one such as -05:00"
-  "A,-05:00,2027-03-14T02:00:00" => "2: until: must be a date and time, such as 2026-01-02T03:04:05Z"
-  "A,-05:00,\nA,-04:00,"         => "3: this has to end later than the last row for A"
-  "A,-05:00,2027-03-14T07:00:00Z\nA,-04:00,2027-03-14T07:00:00Z" => "3: this has to end later than the last row for A"
-}
+import ./drafts { cases_of }
+import ./rule_table { parse_zones, zone_table }
+import ./samples { date, refusal_of }
 
 test "a docket may be a spreadsheet's export, with its rows and columns in any order" {
   docket = "\u{feff}due,case,note,document,zone\r\n2027-04-01,1,,\"Brief, Opening\",Guam\r\n"
@@ -59,9 +8,15 @@ test "a docket may be a spreadsheet's export, with its rows and columns in any o
   by_number = cases_of(parse_docket(docket, parse_zones(zone_table)))
   expect by_number.keys() == ["1"]
   expect by_number["1"].deadlines == [
-    cases.Deadline { document: "Answer", due: date("2027-03-01") },
-    cases.Deadline { document: "Brief, Opening", due: date("2027-04-01") },
+    Deadline { document: "Answer", due: date("2027-03-01") },
+    Deadline { document: "Brief, Opening", due: date("2027-04-01") },
   ]
+}
+
+fn docket_refusal(lines: Str) -> Text {
+  refusal_of(() => {
+    _ = parse_docket("case,zone,document,due\n{lines}", parse_zones(zone_table))
+  })
 }
 
 test docket_refusal {
@@ -75,30 +30,24 @@ test docket_refusal {
   "1,Guam,\"Answer,2027-03-01"   => "2: a quote isn't closed"
 }
 
-test "a table needs its header" {
-  expect refusal(() => { _ = parse_zones("") }) == "1: the file is empty"
-  expect refusal(() => { _ = parse_zones("Guam,+10:00,") })
-    == "1: expected a header with the columns zone,offset,until"
-}
-
 test "opens may be blank or spaced like any other column, but not repeated" {
   zones = parse_zones(zone_table)
   docket = " opens ,case,zone,document,due\n 2027-02-01 ,1,Guam,A,2027-03-01\n"
     + " ,1,Guam,B,2027-03-01\n\"\",1,Guam,C,2027-03-01\n"
   expect cases_of(parse_docket(docket, zones))["1"].deadlines.map(deadline => deadline.opens)
     == [date("2027-02-01"), none, none]
-  expect refusal(() => {
+  expect refusal_of(() => {
     _ = parse_docket("case,zone,document,due,opens,opens", zones)
   }) == "1: the header has more than one column called opens"
 
-  expect refusal(() => { _ = parse_docket("case,zone,document,opens", zones) })
+  expect refusal_of(() => { _ = parse_docket("case,zone,document,opens", zones) })
     == "1: expected a header with the columns case,zone,document,due"
 }
 
 // Each row is `case,document,opens,due`.
 fn opens_refusal(lines: [Str]) -> Text {
   docket = "zone,case,document,opens,due\n" + lines.map(line => "Guam,{line}\n").join("")
-  refusal(() => { _ = parse_docket(docket, parse_zones(zone_table)) })
+  refusal_of(() => { _ = parse_docket(docket, parse_zones(zone_table)) })
 }
 
 test opens_refusal {
@@ -128,44 +77,13 @@ test spelling_refusal {
 
 test "a zone and a column have to be named in their own letter case" {
   expect docket_refusal("1,GUAM,Answer,2027-03-01") == "2: the rule table has no zone GUAM"
-  expect refusal(() => {
+  expect refusal_of(() => {
     _ = parse_docket("CASE,zone,document,due", parse_zones(zone_table))
   }) == "1: expected a header with the columns case,zone,document,due"
 }
 
 test "a misspelled opens is named, even if the header is wrong in other ways too" {
-  expect refusal(() => {
+  expect refusal_of(() => {
     _ = parse_docket("Case,Zone,Document,Due,Opens", parse_zones(zone_table))
   }) == "1: the heading of column 5 has to be exactly \"opens\""
-}
-
-// Each row is `zone,from,until`, with the times as days of January 2027.
-fn from_refusal(lines: [(Str, Int?, Int?)]) -> Text {
-  var table = "zone,offset,from,until\n"
-  for (zone, from, until) in lines {
-    cells = [from, until].map(cell => cell.map(day => "2027-01-{day}T00:00:00Z") else "")
-    table.add("{zone},+00:00,{cells.join(",")}\n")
-  }
-
-  refusal(() => { _ = parse_zones(table) })
-}
-
-test from_refusal {
-  [("A", 10, none)]                => "not refused"
-  [("A", 10, 10)]                  => "2: from: has to be before until"
-  [("A", 11, 10)]                  => "2: from: has to be before until"
-  [("A", 10, 12), ("B", 13, 14), ("A", 12, 15), ("A", none, none)] => "not refused"
-  [("A", 10, 12), ("A", 11, 15)]   => "3: from: has to be blank, or when the last row for A ends"
-  [("A", none, 12), ("A", 13, 15)] => "3: from: has to be blank, or when the last row for A ends"
-  [("A", 10, none), ("A", 12, 15)] => "3: from: has to be blank, or when the last row for A ends"
-  [("A", 10, 12), ("A", 12, 12)]   => "3: this has to end later than the last row for A"
-}
-
-test "a from has to be a time, and only a first row's starts its zone" {
-  expect refusal(() => {
-    _ = parse_zones("zone,offset,from,until\nA,+00:00,2027-01-10,")
-  }) == "2: from: must be a date and time, such as 2026-01-02T03:04:05Z"
-
-  table = "zone,offset,from,until\nA,+00:00,,2027-01-10T00:00:00Z\nA,+01:00,2027-01-10T00:00:00Z,"
-  expect parse_zones(table)["A"].start is none
 }
