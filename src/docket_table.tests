@@ -87,3 +87,18 @@ test "a misspelled opens is named, even if the header is wrong in other ways too
     _ = parse_docket("Case,Zone,Document,Due,Opens", parse_zones(zone_table))
   }) == "1: the heading of column 5 has to be exactly \"opens\""
 }
+
+// Each row is `case,zone,document,opens,due`, and most have several faults.
+fn first_fault(lines: [Str]) -> Text {
+  docket = "case,zone,document,opens,due\na,Guam,X,,2027-03-01\n" + lines.join("\n")
+  refusal_of(() => { _ = parse_docket(docket, parse_zones(zone_table)) })
+}
+
+test first_fault {
+  ["A,Mars,x,,2027-03-01"]                                   => "3: the rule table has no zone Mars"
+  ["A,New_York,x,,2029-03-01"]                               => "3: the rule table for New_York has to reach 01:00 on the day after 2029-03-01"
+  ["A,New_York,x,,2027-03-01"]                               => "3: A differs from a only in letter case"
+  ["a,New_York,x,,2027-03-01"]                               => "3: x differs from X only in letter case"
+  ["a,New_York,X,,2027-03-01", "A,Mars,X,,2027-03-01"]       => "3: case a is already in the zone Guam"
+  ["a,Guam,Y,2027-03-02,2027-03-01", "A,Guam,X,,2027-03-01"] => "4: A differs from a only in letter case"
+}
