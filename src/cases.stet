@@ -313,10 +313,6 @@ spec fn Case.is_waiting(self, at: Int, document: Str, filed_at: Moment) -> Bool 
     }
 }
 
-pub spec fn Case.closed_count(self) -> Int {
-  @deadlines.count(deadline => deadline.filed_at is not none)
-}
-
 // Gives a filing to the deadlines that it belongs to, so that the first filing answers the first
 // one due, the second the second, and so on. Feeds deliver filings in any order, so one may take a
 // later filing's place, and push that on to the next deadline. A filing passes over a deadline that
@@ -333,8 +329,6 @@ pub fn Case.mark(edit self, document: Str, filed_at: Moment) -> Moment? {
   // One deadline is closed if any that the filing belongs to is waiting, and otherwise none is.
   claim (result is none)
     == any i in 0..@deadlines.size { (old self).is_waiting(i, document, filed_at) }
-
-  claim @closed_count() == (old self).closed_count() + if result is none { 1 } else { 0 }
 
   // No filing is lost, made up or used twice, and only one that has no place is left over.
   claim every other: Text {

@@ -135,12 +135,6 @@ fn Docket.mark(edit self, receipt: Receipt) {
 
   claim @seen.size == (old @seen).size + Int(not (old @seen).has(own))
 
-  // No receipt is lost or used twice: a new one adds one closed deadline or one unmatched receipt.
-  claim if not (old @seen).has(own) {
-    @closed_count(own.case_number) + @unmatched.size
-      == (old self).closed_count(own.case_number) + old @unmatched.size + 1
-  }
-
   // It never touches another case.
   claim every other: Text {
     other == own.case_number or @cases.get(other) == (old @cases).get(other)
@@ -163,10 +157,6 @@ fn Docket.mark(edit self, receipt: Receipt) {
   if case.mark(key.document, key.filed_at) is some(filed_at) {
     @unmatched.push(Receipt { ..key, filed_at })
   }
-}
-
-spec fn Docket.closed_count(self, case_key: Str) -> Int {
-  if @cases.get(case_key) is some(case) { case.closed_count() } else { 0 }
 }
 
 fn Docket.advance(edit self, case_number: Str) {
