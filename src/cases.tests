@@ -1,3 +1,5 @@
+import time { Date }
+import ./deadlines { Status }
 import ./samples { accepted, changing_zone, date, moment, new_york, vacated }
 
 fn case_owing(owed: [(Text, Text)]) -> Case {

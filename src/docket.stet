@@ -1,5 +1,6 @@
 // All the cases, and the one step in which a receipt changes them.
-import ./cases { Case, Deadline }
+import ./cases { Case }
+import ./deadlines { Deadline }
 import ./names
 
 part any_order

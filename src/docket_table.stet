@@ -1,7 +1,7 @@
 // Reads the docket's file, and refuses one whose rows don't fit the rule table or each other.
 import csv
 import time { Date }
-import ./cases { Deadline }
+import ./deadlines { Deadline }
 import ./drafts { Draft, have_their_own_keys }
 import ./names
 import ./rows { BadLine, Name }

@@ -1,5 +1,6 @@
 // The cases as the docket lists them, which orders may still change.
-import ./cases { Case, Deadline }
+import ./cases { Case }
+import ./deadlines { Deadline }
 import ./names
 import ./zones { Zone }
 

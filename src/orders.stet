@@ -1,7 +1,8 @@
 // The court's orders: reading them, and what they do to the docket.
 import csv
 import time { Date }
-import ./cases { Case, Deadline, Relief }
+import ./cases { Case }
+import ./deadlines { Deadline, Relief }
 import ./drafts { Draft }
 import ./rows { BadLine, Name }
 import ./rule_table

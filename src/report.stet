@@ -1,7 +1,8 @@
 // Lays out the ledger for the clerk.
 import time { Timestamp }
 import unicode
-import ./cases { Case, Deadline, Status }
+import ./cases { Case }
+import ./deadlines { Deadline, Status }
 import ./docket { Receipt, Snapshot }
 import ./feeds { Problem }
 import ./names

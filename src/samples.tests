@@ -1,6 +1,6 @@
 // Values and helpers that the tests of several modules use.
 import time { Date, Offset }
-import ./cases { Relief }
+import ./deadlines { Relief }
 import ./rows { BadLine }
 import ./zones { Zone }
 
