@@ -7,7 +7,7 @@ import ./zones { Zone }
 pub data Relief {
   accepted_on: Date? = none,  // The court excuses a late filing that was made by this day.
   vacated_on: Date? = none,   // It's no longer owed, and takes no filing from after this day.
-}
+} where accepted_on is not none or vacated_on is not none  // A deadline with neither has no Relief.
 
 // A filing closes a deadline. It also meets the deadline if it's timely.
 pub data Deadline {

@@ -274,9 +274,8 @@ spec fn follows(deadline: Deadline, listed: Deadline, own: [Order]) -> Bool {
     and deadline.opens == listed.opens
     and deadline.filed_at == listed.filed_at
     and is_due_date(deadline.due, listed.due, own)
-    and deadline.relief is some(relief)
-    and is_vacating_day(relief.vacated_on, own)
-    and is_accepting_day(relief.accepted_on, own)
+    and is_vacating_day(deadline.vacated_on(), own)
+    and is_accepting_day(deadline.accepted_on(), own)
 }
 
 // The deadline after its own orders, which may be listed in any order.
@@ -285,24 +284,25 @@ fn amended(listed: Deadline, own: [Order]) -> Deadline {
 
   claim follows(result, listed, own)
 
-  var due = listed.due, relief = Relief {}
+  var due = listed.due, accepted_on: Date? = none, vacated_on: Date? = none
   in_turn = own.sorted_by(order => order.entered)
   for at, order in in_turn {
     invariant is_due_date(due, listed.due, in_turn[..at])
-    invariant is_vacating_day(relief.vacated_on, in_turn[..at])
-    invariant is_accepting_day(relief.accepted_on, in_turn[..at])
+    invariant is_vacating_day(vacated_on, in_turn[..at])
+    invariant is_accepting_day(accepted_on, in_turn[..at])
 
     match order.ruling {
       :moved(new_due) => {
         due = new_due
-        relief.vacated_on = none
+        vacated_on = none
       }
-      :vacated => relief.vacated_on = relief.vacated_on else order.entered
-      :accepted => relief.accepted_on = order.entered
+      :vacated => vacated_on = vacated_on else order.entered
+      :accepted => accepted_on = order.entered
     }
   }
 
-  Deadline { ..listed, due, relief: Frozen.of(relief) }
+  if accepted_on is none and vacated_on is none { return Deadline { ..listed, due, relief: none } }
+  Deadline { ..listed, due, relief: Frozen.of(Relief { accepted_on, vacated_on }) }
 }
 
 // The harm to rule out: a deadline is let off with no order for it, or for a filing from after that

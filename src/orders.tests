@@ -116,7 +116,7 @@ test "an order doesn't touch a deadline that was moved to the date that it names
     "1,Report,2027-02-28,vacated,2027-01-06,",
   ])
   expect apply(drafts, parse_orders(file, drafts))["1"].owed == [
-    Deadline { document: "Report", due: date("2027-02-28"), relief: Frozen.of(Relief {}) },
+    Deadline { document: "Report", due: date("2027-02-28") },
     Deadline { document: "Report", due: date("2027-02-28"), relief: vacated("2027-01-06") },
   ]
 }
