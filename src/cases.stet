@@ -1,6 +1,6 @@
 // One case: its deadlines, which of them a filing belongs to, and which is next.
 import ./deadlines { Deadline, before_any_date }
-import ./names
+import ./names { NameKey }
 import ./zones { Zone }
 
 part marking

@@ -1,50 +1,54 @@
 // All the cases, and the one step in which a receipt changes them.
 import ./cases { Case }
 import ./deadlines { Deadline }
-import ./names
+import ./names { NameKey }
 
 part any_order
 
+// A receipt as its feed spelled it.
 pub data Receipt { case_number: Text, document: Text, filed_at: Moment }
 Receipt is Ordered
 
 // Receipts that have the same key are the same receipt.
-fn Receipt.key(self) -> Receipt {
-  Receipt {
-    case_number: names.key(@case_number),
-    document: names.key(@document),
+data ReceiptKey { case_key: NameKey, document_key: NameKey, filed_at: Moment }
+
+fn Receipt.key(self) -> ReceiptKey {
+  ReceiptKey {
+    case_key: names.key(@case_number),
+    document_key: names.key(@document),
     filed_at: @filed_at,
   }
 }
 
-// What a reader sees: the whole docket at one instant. Receipts are as their feeds spelled them.
-pub data Snapshot { cases: Map<Text, Case>, unmatched: List<Receipt>, repeat_count: Int }
+// What a reader sees: the whole docket at one instant.
+pub data Snapshot { cases: Map<NameKey, Case>, unmatched: List<Receipt>, repeat_count: Int }
 
 pub type Docket {
-  cases: Map<Text, Case>,               // By the keys of their numbers.
-  seen: Map<Receipt, Receipt> = Map(),  // Each key, with the spelling of it that sorts first.
-  unmatched: List<Receipt> = [],        // These are keys.
+  cases: Map<NameKey, Case>,
+  // Each receipt that has arrived, in the spelling of it that sorts first.
+  spellings: Map<ReceiptKey, Receipt> = Map(),
+  unmatched_keys: List<ReceiptKey> = [],
   repeat_count: Int = 0,
 }
-  claim every key, case in @cases { key == names.key(case.number) }
-  claim every key, spelling in @seen { key == spelling.key() }
+  claim every case_key, case in @cases { case_key == names.key(case.number) }
+  claim every key, spelling in @spellings { key == spelling.key() }
   // Each receipt that has arrived is in the ledger exactly once, and no other is there at all.
-  claim every key: Receipt {
-    @deadlines_closed_by(key) + @unmatched.count_of(key) == Int(@seen.has(key))
+  claim every key: ReceiptKey {
+    @deadlines_closed_by(key) + @unmatched_keys.count_of(key) == Int(@spellings.has(key))
   }
   // A receipt is unmatched only if every deadline that it belongs to was closed by an earlier
   // filing, or vacated on an earlier day.
-  claim every key in @unmatched {
-    if @cases.get(key.case_number) is some(case) {
-      case.has_no_room_for(key.document, key.filed_at)
+  claim every key in @unmatched_keys {
+    if @cases.get(key.case_key) is some(case) {
+      case.has_no_room_for(key.document_key, key.filed_at)
     }
   }
   // No deadline is added, dropped or moved, and one that was met stays met.
   claim every method { (old self).is_kept_by(self) }
 
 spec fn Docket.is_kept_by(self, later: Docket) -> Bool {
-  later.cases.keys() == @cases.keys() and every number, case in @cases {
-    later.cases.get(number) is some(later_case) and case.is_kept_by(later_case)
+  later.cases.keys() == @cases.keys() and every case_key, case in @cases {
+    later.cases.get(case_key) is some(later_case) and case.is_kept_by(later_case)
   }
 }
 
@@ -52,9 +56,9 @@ spec fn Docket.is_up_to_date(self) -> Bool {
   every _, case in @cases { case.is_up_to_date() }
 }
 
-spec fn Docket.deadlines_closed_by(self, key: Receipt) -> Int {
-  case = @cases.get(key.case_number) else return 0
-  case.uses_of(key.document, key.filed_at)
+spec fn Docket.deadlines_closed_by(self, key: ReceiptKey) -> Int {
+  case = @cases.get(key.case_key) else return 0
+  case.uses_of(key.document_key, key.filed_at)
 }
 
 // The harm to rule out: a deadline is shown as unmet while a timely receipt that belongs to it is
@@ -78,7 +82,7 @@ pub proof fn no_timely_receipt_goes_to_waste(
 
   if docket.snapshot().unmatched.has(receipt) and names.are_same(case.number, receipt.case_number) {
     key = receipt.key()
-    prove case.has_no_room_for(key.document, key.filed_at)
+    prove case.has_no_room_for(key.document_key, key.filed_at)
     prove case.has_no_room_for(receipt.document, receipt.filed_at)
   }
 }
@@ -90,7 +94,7 @@ pub proof fn only_its_own_receipt_answers_a_deadline(
   case: Case,
   deadline: Deadline,
 ) {
-  require start.seen.is_empty(), case.deadlines.has(deadline)
+  require start.spellings.is_empty(), case.deadlines.has(deadline)
 
   claim if start.after(receipts) returns docket
       and docket.cases.values().has(case)
@@ -106,57 +110,59 @@ pub proof fn only_its_own_receipt_answers_a_deadline(
       and docket.cases.values().has(case)
       and deadline.filed_at is some(filed_at) {
     key = Receipt { case_number: case.number, document: deadline.document, filed_at }.key()
-    prove receipts.has(docket.seen[key])  // This is the receipt.
+    prove receipts.has(docket.spellings[key])  // This is the receipt.
   }
 }
 
-pub fn Docket.new(take cases: Map<Text, Case>) -> Docket {
-  proved require every key, case in cases { key == names.key(case.number) }
+pub fn Docket.new(take cases: Map<NameKey, Case>) -> Docket {
+  proved require every case_key, case in cases { case_key == names.key(case.number) }
   proved require every _, case in cases { case.has_no_filings() and case.is_up_to_date() }
 
   claim identical(result.cases, old cases)
-  claim result.seen.is_empty() and result.repeat_count == 0
+  claim result.spellings.is_empty() and result.repeat_count == 0
   claim result.is_up_to_date()
 
   Docket { cases }
 }
 
 fn Docket.mark(edit self, receipt: Receipt) {
-  spec own = receipt.key()
+  spec own_key = receipt.key()
 
   // A receipt is remembered for good, and marks nothing the second time, however it's spelled.
-  claim @seen.get(own) == min((old @seen).get(own) else receipt, receipt)
-  claim every other: Receipt { other == own or @seen.get(other) == (old @seen).get(other) }
-
-  claim if (old @seen).has(own) {
-    identical(@cases, old @cases) and @unmatched == old @unmatched
+  claim @spellings.get(own_key) == min((old @spellings).get(own_key) else receipt, receipt)
+  claim every other: ReceiptKey {
+    other == own_key or @spellings.get(other) == (old @spellings).get(other)
   }
 
-  claim @repeat_count == old @repeat_count + Int((old @seen).has(own))
+  claim if (old @spellings).has(own_key) {
+    identical(@cases, old @cases) and @unmatched_keys == old @unmatched_keys
+  }
 
-  claim @seen.size == (old @seen).size + Int(not (old @seen).has(own))
+  claim @repeat_count == old @repeat_count + Int((old @spellings).has(own_key))
+
+  claim @spellings.size == (old @spellings).size + Int(not (old @spellings).has(own_key))
 
   // It never touches another case.
-  claim every other: Text {
-    other == own.case_number or @cases.get(other) == (old @cases).get(other)
+  claim every other: NameKey {
+    other == own_key.case_key or @cases.get(other) == (old @cases).get(other)
   }
 
   key = receipt.key()
-  if edit @seen.get(key) is some(spelling) {
+  if edit @spellings.get(key) is some(spelling) {
     if receipt < spelling { spelling = receipt }  // So it doesn't matter which came first.
     @repeat_count += 1
     return
   }
 
-  prove names.key(key.document) == key.document
-  @seen[key] = receipt
-  edit case = @cases.get(key.case_number) else {
-    @unmatched.push(key)
+  prove names.key(key.document_key) == key.document_key
+  @spellings[key] = receipt
+  edit case = @cases.get(key.case_key) else {
+    @unmatched_keys.push(key)
     return
   }
 
-  if case.mark(key.document, key.filed_at) is some(filed_at) {
-    @unmatched.push(Receipt { ..key, filed_at })
+  if case.mark(key.document_key, key.filed_at) is some(filed_at) {
+    @unmatched_keys.push(ReceiptKey { ..key, filed_at })
   }
 }
 
@@ -167,7 +173,7 @@ fn Docket.advance(edit self, case_number: Str) {
       and case.deadlines == before.deadlines
   }
 
-  claim every other: Text {
+  claim every other: NameKey {
     other == names.key(case_number) or @cases.get(other) == (old @cases).get(other)
   }
 
@@ -178,10 +184,10 @@ fn Docket.advance(edit self, case_number: Str) {
 
 fn Docket.snapshot(self) -> Snapshot {
   claim identical(result.cases, @cases)
-  claim result.unmatched.size == @unmatched.size and result.repeat_count == @repeat_count
-  claim every i, key in @unmatched { @seen.get(key) == result.unmatched[i] }
+  claim result.unmatched.size == @unmatched_keys.size and result.repeat_count == @repeat_count
+  claim every i, key in @unmatched_keys { @spellings.get(key) == result.unmatched[i] }
 
-  unmatched = @unmatched.map(key => @seen[key])
+  unmatched = @unmatched_keys.map(key => @spellings[key])
   Snapshot { cases: @cases, unmatched, repeat_count: @repeat_count }
 }
 
@@ -204,12 +210,14 @@ pub fn snapshot() -> Snapshot { SharedDocket.snapshot() }
 
 // It has seen what `start` had and `receipts`, and no others, each in its first spelling by text.
 spec fn Docket.has_seen(self, start: Docket, receipts: [Receipt]) -> Bool {
-  (every key, spelling in @seen { start.seen.get(key) == spelling or receipts.has(spelling) })
-    and (every key, earlier in start.seen {
-      @seen.get(key) is some(spelling) and spelling <= earlier
+  (every key, spelling in @spellings {
+    start.spellings.get(key) == spelling or receipts.has(spelling)
+  })
+    and (every key, earlier in start.spellings {
+      @spellings.get(key) is some(spelling) and spelling <= earlier
     })
     and every receipt in receipts {
-      @seen.get(receipt.key()) is some(spelling) and spelling <= receipt
+      @spellings.get(receipt.key()) is some(spelling) and spelling <= receipt
     }
 }
 
@@ -217,12 +225,13 @@ spec fn Docket.has_seen(self, start: Docket, receipts: [Receipt]) -> Bool {
 fn Docket.after_one(self, receipt: Receipt) -> Docket {
   claim if @is_up_to_date() { result.is_up_to_date() }
   claim @is_kept_by(result)
-  claim result.seen.get(receipt.key()) == min(@seen.get(receipt.key()) else receipt, receipt)
-  claim every other: Receipt {
-    other == receipt.key() or result.seen.get(other) == @seen.get(other)
+  claim result.spellings.get(receipt.key())
+    == min(@spellings.get(receipt.key()) else receipt, receipt)
+  claim every other: ReceiptKey {
+    other == receipt.key() or result.spellings.get(other) == @spellings.get(other)
   }
 
-  claim result.seen.size + result.repeat_count == @seen.size + @repeat_count + 1
+  claim result.spellings.size + result.repeat_count == @spellings.size + @repeat_count + 1
 
   var docket = copy self
   docket.mark(receipt)
@@ -238,11 +247,12 @@ pub fn Docket.after(self, receipts: [Receipt]) -> Docket {
 
   // Every receipt is taken in, and counts as either new or a repeat.
   claim result.has_seen(self, receipts)
-  claim result.seen.size + result.repeat_count == @seen.size + @repeat_count + receipts.size
+  claim result.spellings.size + result.repeat_count
+    == @spellings.size + @repeat_count + receipts.size
 
   var docket = copy self
   for at, receipt in receipts {
-    invariant docket.seen.size + docket.repeat_count == @seen.size + @repeat_count + at
+    invariant docket.spellings.size + docket.repeat_count == @spellings.size + @repeat_count + at
     invariant @is_kept_by(docket)
     invariant if @is_up_to_date() { docket.is_up_to_date() }
     invariant docket.has_seen(self, receipts[..at])

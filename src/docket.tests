@@ -62,9 +62,9 @@ fn view_of(seen: Snapshot) -> View {
     repeat_count: seen.repeat_count,
   }
 
-  for number, case in seen.cases {
+  for case_key, case in seen.cases {
     view.filings.append(case.deadlines.map(each => (each.filed_at, each.is_met(case.zone))))
-    if case.next_deadline() is some(next) { view.next[number] = (next.document, next.due) }
+    if case.next_deadline() is some(next) { view.next[case_key] = (next.document, next.due) }
   }
 
   view

@@ -5,9 +5,9 @@ import ./samples { date, refusal_of }
 test "a docket may be a spreadsheet's export, with its rows and columns in any order" {
   docket = "\u{feff}due,case,note,document,zone\r\n2027-04-01,1,,\"Brief, Opening\",Guam\r\n"
     + ",,,,\r\n\r\n2027-03-01, 1 ,urgent,Answer,Guam\r\n"
-  by_number = cases_of(parse_docket(docket, parse_zones(zone_table)))
-  expect by_number.keys() == ["1"]
-  expect by_number["1"].deadlines == [
+  by_key = cases_of(parse_docket(docket, parse_zones(zone_table)))
+  expect by_key.keys() == ["1"]
+  expect by_key["1"].deadlines == [
     Deadline { document: "Answer", due: date("2027-03-01") },
     Deadline { document: "Brief, Opening", due: date("2027-04-01") },
   ]

@@ -1,7 +1,7 @@
 // The cases as the docket lists them, which orders may still change.
 import ./cases { Case }
 import ./deadlines { Deadline }
-import ./names
+import ./names { NameKey }
 import ./zones { Zone }
 
 // A case before any filing. Its deadlines are still in the docket's order, which decides ties.
@@ -18,7 +18,7 @@ pub spec fn have_their_own_keys(drafts: Map<Text, Draft>) -> Bool {
 }
 
 // Returns the cases by the keys of their numbers, in the same order.
-pub fn cases_of(drafts: Map<Text, Draft>) -> Map<Text, Case> {
+pub fn cases_of(drafts: Map<Text, Draft>) -> Map<NameKey, Case> {
   proved require every _, draft in drafts { draft.has_no_filings() }
   proved require have_their_own_keys(drafts)
 
@@ -27,8 +27,8 @@ pub fn cases_of(drafts: Map<Text, Draft>) -> Map<Text, Case> {
     result.get(names.key(number)) is some(case) and case.number == number
   }
 
-  claim every key, case in result {
-    key == names.key(case.number)
+  claim every case_key, case in result {
+    case_key == names.key(case.number)
       and drafts.get(case.number) is some(draft)
       and case.zone == draft.zone
       and case.has_no_filings()

@@ -19,11 +19,10 @@ pub fn Case.mark(edit self, document: Str, filed_at: Moment) -> Moment? {
     == any i in 0..@deadlines.size { (old self).is_waiting(i, document, filed_at) }
 
   // No filing is lost, made up or used twice, and only one that has no place is left over.
-  claim every other: Text {
+  claim every key: NameKey {
     every moment: Moment {
-      @uses_of(other, moment) + Int(other == names.key(document) and result == moment)
-        == (old self).uses_of(other, moment)
-          + Int(other == names.key(document) and filed_at == moment)
+      @uses_of(key, moment) + Int(key == names.key(document) and result == moment)
+        == (old self).uses_of(key, moment) + Int(key == names.key(document) and filed_at == moment)
     }
   }
 

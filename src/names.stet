@@ -1,7 +1,10 @@
 // When two spellings of a case number or a document are the same name.
 
-// What all the spellings of a name have in common. Only the letters A to Z have a letter case here.
-pub fn key(name: Str) -> Text {
+// What all the spellings of a name have in common. It's for looking a name up, and is never shown.
+pub type NameKey = Text
+
+// Only the letters A to Z have a letter case here.
+pub fn key(name: Str) -> NameKey {
   claim result.lower_ascii() == result
 
   name.lower_ascii()

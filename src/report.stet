@@ -5,7 +5,7 @@ import ./cases { Case }
 import ./deadlines { Deadline, Status }
 import ./docket { Receipt, Snapshot }
 import ./feeds { Problem }
-import ./names
+import ./names { NameKey }
 import ./orders { Order }
 import ./zones { Zone }
 
@@ -37,7 +37,7 @@ fn deadline_row(case: Case, deadline: Deadline, now: Moment) -> Row {
   [case.number, deadline.document, "{deadline.due}", deadline.status(case.zone, now).name]
 }
 
-fn deadlines_section(by_key: Map<Text, Case>, now: Moment) -> Text {
+fn deadlines_section(by_key: Map<NameKey, Case>, now: Moment) -> Text {
   var rows = List<Row>()
   for _, case in by_key {
     for deadline in case.deadlines {
@@ -119,7 +119,7 @@ fn next_rows(case: Case, now: Moment) -> List<Row> {
   shown.map(each => deadline_row(case, each, now))
 }
 
-fn next_section(by_key: Map<Text, Case>, now: Moment) -> Text {
+fn next_section(by_key: Map<NameKey, Case>, now: Moment) -> Text {
   // No case is left out.
   claim section.calls.size == 1
   claim before section(_, _, shown) {
@@ -146,7 +146,7 @@ fn orders_section(orders: [Order]) -> Text {
   section("Orders", ["CASE", "DOCUMENT", "DUE", "ENTERED", "ORDER"], orders.map(order_row).sorted())
 }
 
-fn unmatched_reason(by_key: Map<Text, Case>, receipt: Receipt) -> Text {
+fn unmatched_reason(by_key: Map<NameKey, Case>, receipt: Receipt) -> Text {
   case = by_key.get(names.key(receipt.case_number)) else return "unknown case"
   is_owed = case.deadlines.any(deadline => deadline.is_for(receipt.document))
   if not is_owed { return "no such deadline" }
