@@ -4,20 +4,19 @@ import io
 import system
 import tasks
 import time { Timestamp }
+import ./dealing
 import ./docket { Docket, SharedDocket }
 import ./docket_table
 import ./drafts { cases_of }
-import ./feeds { ProblemList, Problems }
 import ./orders { Order }
+import ./problems { ProblemList, Problems }
 import ./report
 import ./rows { BadLine }
 import ./rule_table
+import ./watch { WatchList, Watched }
 
 // Nothing marks a deadline without also advancing its case.
 claim never uses SharedDocket.mark except [docket.ingest]
-
-// No ledger or exit code goes by a list of problems that leaves out the files that have changed.
-claim never uses Problems.all except [feeds.current_problems]
 
 type Feeds = List<cli.File> where it.size > 0
 type Interval = Duration where it > 0s, "has to be longer than 0s"
@@ -59,12 +58,12 @@ fn read_docket(options: Options) -> (Docket, List<Order>?) {
 fn print_ledger(options: Options, court_orders: List<Order>?, ending: Str) -> Bool {
   now = options.now.map(given => given.moment()) else Clock.now()
   snapshot = docket.snapshot()
-  problems = feeds.current_problems()
-  io.write_stdout(report.ledger(snapshot, court_orders, problems, now) + ending) catch e {
+  unread = problems.current()
+  io.write_stdout(report.ledger(snapshot, court_orders, unread, now) + ending) catch e {
     tasks.quit(io.report(3, "ledger: the output is incomplete: {e}"))
   }
 
-  not problems.is_empty()
+  not unread.is_empty()
 }
 
 fn print_now_and_then(options: Options, court_orders: List<Order>?) {
@@ -80,10 +79,10 @@ fn main() -> u8 {
     return io.report(2, "ledger: {system.unquoted_line(e.message)}")
   }
 
-  with SharedDocket = start, Problems = ProblemList() {
+  with SharedDocket = start, Problems = ProblemList(), Watched = WatchList() {
     paths = options.feeds.map(feed => feed.path())
     tasks.cancel_when(
-      () => feeds.ingest_all(paths),
+      () => dealing.ingest_all(paths),
       () => print_now_and_then(options, court_orders),
     )
     has_problems = print_ledger(options, court_orders, ending: "")

@@ -4,9 +4,9 @@ import unicode
 import ./cases { Case }
 import ./deadlines { Deadline, Status }
 import ./docket { Receipt, Snapshot }
-import ./feeds { Problem }
 import ./names { NameKey }
 import ./orders { Order }
+import ./problems { Problem }
 import ./zones { Zone }
 
 type Row = List<Text>
